@@ -1,0 +1,68 @@
+// Checks the caller's values and weights, and puts them in the form that the rest works on.
+import ./problem { Problem }
+
+// A limit that's infinite is no limit. Both ends are included.
+pub data Limits { lower: F64, upper: F64 }
+
+pub data Observation { value: F64, weight: F64 }
+
+// The observations have distinct values, in ascending order. Weights are in units of the largest
+// that the caller gave, so their sums can't overflow, and are exact when the weights are equal.
+pub data Sample { observations: List<Observation>, total_weight: F64 }
+
+pub fn check(values: [F64], weights: [F64], limits: Limits) fails Problem {
+  if not (limits.lower <= limits.upper) { fail :bad_limits }
+  if weights.size != values.size { fail :wrong_weight_count }
+
+  for index, value in values {
+    if not value.is_finite() { fail :bad_value(index) }
+    if not (limits.lower <= value <= limits.upper) { fail :outside_limits(index) }
+    if not (weights[index].is_finite() and weights[index] >= 0.0) { fail :bad_weight(index) }
+  }
+
+  if not weights.any(weight => weight > 0.0) { fail :empty }
+}
+
+// Returns the value that has all of the weight, if there is one.
+pub fn only_value(values: [F64], weights: [F64]) -> F64? {
+  require values.size == weights.size
+
+  first = values[try weights.find_where(weight => weight > 0.0)]
+  for index, value in values {
+    if weights[index] > 0.0 and value != first { return none }
+  }
+
+  first
+}
+
+// Takes input that has passed `check`. Values with no weight are left out, and ties are merged.
+pub fn Sample.new(values: [F64], weights: [F64]) -> Sample {
+  require values.size == weights.size
+
+  heaviest = weights.max() else panic("a checked sample isn't empty")
+  var sorted = List<Observation>()
+  for index, value in values {
+    if weights[index] > 0.0 {
+      sorted.push(Observation { value, weight: weights[index] / heaviest })
+    }
+  }
+
+  sorted.sort_by(observation => observation.value)
+  Sample {
+    total_weight: sorted.sum(observation => observation.weight),
+    observations: merge_ties(sorted),
+  }
+}
+
+fn merge_ties(sorted: [Observation]) -> List<Observation> {
+  var distinct = List<Observation>()
+  for observation in sorted {
+    if edit distinct.last() is some(last) and last.value == observation.value {
+      last.weight += observation.weight
+    } else {
+      distinct.push(observation)
+    }
+  }
+
+  distinct
+}
