@@ -6,6 +6,8 @@ pub type Problem =
   | bad_value(Int)
   | outside_limits(Int)
   | bad_weight(Int)
+  | bad_bandwidth
+  | scale_out_of_range
 
 pub Problem is Shown {
   fn text(self) -> Text {
@@ -16,6 +18,8 @@ pub Problem is Shown {
       :bad_value(index) => "the value at index {index} isn't finite"
       :outside_limits(index) => "the value at index {index} is outside the limits"
       :bad_weight(index) => "the weight at index {index} is negative or isn't finite"
+      :bad_bandwidth => "a fixed bandwidth has to be finite and above zero"
+      :scale_out_of_range => "the curve is too wide or too narrow for 64-bit floats"
     }
   }
 }

@@ -66,3 +66,7 @@ fn merge_ties(sorted: [Observation]) -> List<Observation> {
 
   distinct
 }
+
+pub fn Sample.lowest(self) -> F64 { @observations[0].value }
+
+pub fn Sample.highest(self) -> F64 { @observations[@observations.size - 1].value }

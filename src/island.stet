@@ -1,0 +1,85 @@
+// An island is a run of values whose bumps overlap, and that no other value's bump reaches.
+//
+// A *position* is a distance from the island's first value, in bandwidths. Working in positions
+// keeps full precision whatever the scale of the sample, even for an outlier so large that its
+// whole bump falls between two floats.
+import ./cell { Cell, Order, cell_width, reach }
+import ./sample { Observation }
+
+// The height is zero outside the positions from `start` to `end`. weight_before[i] is the weight
+// of cells[..i].
+pub type Island {
+  origin: F64,
+  unit: F64,
+  pub readonly start: F64,
+  pub readonly end: F64,
+  cells: List<Cell>,
+  weight_before: List<F64>,
+}
+
+// Splits sorted observations into islands. `unit` is the bandwidth.
+pub fn split(observations: [Observation], unit: F64) -> List<Island> {
+  var islands = List<Island>(), first = 0
+  for next in 1..=observations.size {
+    is_break = next == observations.size
+      or (observations[next].value - observations[next - 1].value) / unit > 2.0 * reach
+
+    if is_break {
+      islands.push(Island(observations[first..next], unit))
+      first = next
+    }
+  }
+
+  islands
+}
+
+fn Island.new(observations: [Observation], unit: F64) -> Island {
+  require not observations.is_empty()
+
+  origin = observations[0].value
+  span = (observations[observations.size - 1].value - origin) / unit
+  cells = gather_cells(observations, origin, unit)
+  var weight_before: List<F64> = [0.0]
+  for index, cell in cells { weight_before.push(weight_before[index] + cell.weight()) }
+
+  Island { origin, unit, start: -reach, end: span + reach, cells, weight_before }
+}
+
+fn gather_cells(observations: [Observation], origin: F64, unit: F64) -> List<Cell> {
+  positions = observations.map(observation => (observation.value - origin) / unit)
+  var cells = List<Cell>(), first = 0
+  for next in 1..=positions.size {
+    if next < positions.size and positions[next] - positions[first] <= cell_width { continue }
+
+    var cell = Cell((positions[first] + positions[next - 1]) / 2.0)
+    for index in first..next { cell.add(positions[index], observations[index].weight) }
+    cells.push(cell)
+    first = next
+  }
+
+  cells
+}
+
+pub fn Island.position_of(self, value: F64) -> F64 { (value - @origin) / @unit }
+
+// Returns the weight per bandwidth at a position.
+pub fn Island.height(self, position: F64) -> F64 { @derivative(position, 0) }
+
+pub fn Island.derivative(self, position: F64, order: Order) -> F64 {
+  (first, past) = @cells_in_reach(position)
+  @cells[first..past].sum(cell => cell.derivative(position, order))
+}
+
+pub fn Island.weight(self) -> F64 { @weight_below(@end) }
+
+pub fn Island.weight_below(self, position: F64) -> F64 {
+  (first, past) = @cells_in_reach(position)
+  @weight_before[first] + @cells[first..past].sum(cell => cell.weight_below(position))
+}
+
+// Returns the range of the cells whose bumps reach a position.
+fn Island.cells_in_reach(self, position: F64) -> (Int, Int) {
+  first = @cells.partition_point(cell => cell.center + reach <= position)
+  count = @cells[first..].partition_point(cell => cell.center - reach < position)
+  (first, first + count)
+}

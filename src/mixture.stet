@@ -1,0 +1,47 @@
+// The sum of all of a sample's bumps, at one bandwidth.
+import ./cell { reach }
+import ./island { Island }
+import ./problem { Problem }
+import ./sample { Sample }
+
+// `unit` is the length that the islands' positions count in. weight_before[i] is the weight of
+// islands[..i].
+pub type Mixture {
+  pub readonly unit: F64,
+  pub readonly islands: List<Island>,
+  weight_before: List<F64>,
+}
+
+pub fn Mixture.new(sample: Sample, bandwidth: F64) -> Mixture fails Problem {
+  unit = bandwidth
+
+  // Past these, the density or the distance between two points of the curve would be infinite.
+  extent = (sample.highest() + reach * unit) - (sample.lowest() - reach * unit)
+  if not (unit >= F64.smallest_normal() and extent.is_finite()) { fail :scale_out_of_range }
+
+  islands = island.split(sample.observations, unit)
+  var weight_before: List<F64> = [0.0]
+  for index, part in islands { weight_before.push(weight_before[index] + part.weight()) }
+
+  Mixture { unit, islands, weight_before }
+}
+
+pub fn Mixture.total_weight(self) -> F64 { @weight_before[@islands.size] }
+
+pub fn Mixture.density_of(self, height: F64) -> F64 { height / @total_weight() / @unit }
+
+pub fn Mixture.density(self, value: F64) -> F64 {
+  nearest = @islands.get(@islands_below(value)) else return 0.0
+  @density_of(nearest.height(nearest.position_of(value)))
+}
+
+pub fn Mixture.cumulative(self, value: F64) -> F64 {
+  index = @islands_below(value)
+  nearest = @islands.get(index) else return 1.0
+  (@weight_before[index] + nearest.weight_below(nearest.position_of(value))) / @total_weight()
+}
+
+// Counts the islands that end below a value.
+fn Mixture.islands_below(self, value: F64) -> Size {
+  @islands.partition_point(part => part.end < part.position_of(value))
+}

@@ -1,0 +1,47 @@
+import kde { Options }
+import ./plain { Plain, curve_of, grid, integral, random_case }
+
+test "the curve matches a plain sum of bumps" (seed: Int) {
+  model = random_case(seed)
+  curve = model.curve()
+  margin = 10.0 * model.bandwidth
+  for x in grid(-margin, 10.0 + margin, 100) + model.values {
+    expect curve.density(x) >= 0.0
+    expect curve.density(x).is_near(model.density(x), 1e-12 / model.bandwidth)
+    expect curve.cumulative(x).is_near(model.cumulative(x), 1e-12)
+  }
+}
+
+test "the density integrates to one, and the cumulative probability is its integral" {
+  curve = curve_of([0.0, 0.3, 1.0, 30.0], Options { bandwidth: :fixed(1.0) })
+  expect integral(curve, -10.0, 40.0, 500).is_near(1.0, 1e-12)
+  expect integral(curve, -10.0, 0.7, 1000).is_near(curve.cumulative(0.7), 1e-10)
+}
+
+test "an outlier whose bump falls between two floats keeps its share, and spoils nothing" {
+  far = each(-1e300, 1e300)
+  curve = curve_of([0.0, 1.0, far], Options { weights: [1.0, 1.0, 2.0], bandwidth: :fixed(1.0) })
+  near = Plain { values: [0.0, 1.0], weights: [1.0, 1.0], bandwidth: 1.0 }
+  expect curve.density(0.4).is_near(near.density(0.4) / 2.0, 1e-15)
+  jump = curve.cumulative(far + 1e290) - curve.cumulative(far - 1e290)
+  expect jump.is_near(0.5, 1e-15)
+}
+
+test "infinities and NaN can be asked about" {
+  curve = curve_of([0.0, 1.0], Options { bandwidth: :fixed(1.0) })
+  expect curve.density(F64.infinity()) == 0.0 and curve.density(-F64.infinity()) == 0.0
+  expect curve.cumulative(F64.infinity()) == 1.0 and curve.cumulative(-F64.infinity()) == 0.0
+  expect curve.density(F64.nan()).is_nan() and curve.cumulative(F64.nan()).is_nan()
+}
+
+test "one distinct value is a point mass, even when a bandwidth is given" {
+  options = Options { weights: [1.0, 0.0, 2.0], bandwidth: :fixed(1.0) }
+  expect kde.estimate([4.0, 7.0, 4.0], options) is :point_mass(value) and value == 4.0
+}
+
+test "a bandwidth that can't make a curve is refused" {
+  bad = Options { bandwidth: :fixed(each(0.0, -1.0, F64.nan(), F64.infinity())) }
+  expect kde.estimate([0.0, 1.0], bad) fails :bad_bandwidth
+  extreme = Options { bandwidth: :fixed(each(1e-310, 1e308)) }
+  expect kde.estimate([0.0, 1.0], extreme) fails :scale_out_of_range
+}

@@ -1,0 +1,63 @@
+// A slow, obvious version of the curve, which shares no code with the package, and the samples
+// that the tests compare them on.
+import kde { Curve, Options }
+import random
+
+pub data Plain { values: List<F64>, weights: List<F64>, bandwidth: F64 }
+
+pub fn Plain.density(self, x: F64) -> F64 {
+  @mean_over_bumps(center => {
+    z = (x - center) / @bandwidth
+    (-z * z / 2.0).exp() * 0.3989422804014327 / @bandwidth
+  })
+}
+
+pub fn Plain.cumulative(self, x: F64) -> F64 {
+  @mean_over_bumps(center => 0.5 + 0.5 * ((x - center) / @bandwidth * 0.7071067811865476).erf())
+}
+
+fn Plain.mean_over_bumps(self, of_bump: fn(F64) -> F64) -> F64 {
+  var sum = 0.0
+  for index, value in @values { sum += @weights[index] * of_bump(value) }
+  sum / @weights.sum()
+}
+
+// Returns the package's curve for the same input.
+pub fn Plain.curve(self) -> Curve {
+  curve_of(@values, Options { weights: @weights, bandwidth: :fixed(@bandwidth) })
+}
+
+pub fn curve_of(values: [F64], options: Options) -> Curve {
+  :smooth(curve) = kde.estimate(values, options) else panic("the sample is a point mass")
+  curve
+}
+
+// Returns a sample between 0 and 10, with ties and uneven weights. Its bandwidth ranges from one
+// that isolates most values to one that's far wider than the sample.
+pub fn random_case(seed: Int) -> Plain {
+  var rng = random.new(seed), values: List<F64> = [1.0, 8.5], weights: List<F64> = [1.0, 0.5]
+  for _ in 0..rng.below(20) {
+    values.push(if rng.chance(0.3) { F64(rng.below(11)) } else { 10.0 * rng.float() })
+    weights.push(if rng.chance(0.1) { 0.0 } else { rng.normal().exp() })
+  }
+
+  Plain { values, weights, bandwidth: F64.pow(10.0, 3.5 * rng.float() - 1.7) }
+}
+
+// Returns the ends of `steps` equal steps.
+pub fn grid(from: F64, to: F64, steps: Size) -> List<F64> {
+  List.filled_by(steps + 1, index => from + (to - from) * F64(index) / F64(steps))
+}
+
+// Integrates the density by Simpson's rule.
+pub fn integral(curve: Curve, from: F64, to: F64, steps: Size) -> F64 {
+  xs = grid(from, to, steps)
+  var sum = 0.0
+  for index in 0..steps {
+    (left, right) = (xs[index], xs[index + 1])
+    heights = curve.density(left) + 4.0 * curve.density((left + right) / 2.0) + curve.density(right)
+    sum += heights * (right - left) / 6.0
+  }
+
+  sum
+}
