@@ -15,6 +15,10 @@ pub type Bandwidth = fixed(F64)
 pub data Options {
   // One for each value. Only their ratios matter, and a value whose weight is zero is left out.
   weights: List<F64>? = none,
+
+  // Natural limits, such as 0 for durations. Values may lie on them, and bumps are reflected there.
+  lower: F64 = -F64.infinity(),
+  upper: F64 = F64.infinity(),
   bandwidth: Bandwidth,
 }
 
@@ -24,11 +28,11 @@ pub type Estimate = point_mass(F64) | smooth(Curve)
 // Estimates the distribution that the values came from. They can be in any order.
 pub fn estimate(values: [F64], options: Options) -> Estimate fails Problem {
   weights = options.weights else List.filled(values.size, 1.0)
-  limits = Limits { lower: -F64.infinity(), upper: F64.infinity() }
+  limits = Limits { lower: options.lower, upper: options.upper }
   sample.check(values, weights, limits)
   :fixed(width) = options.bandwidth
   if not (width.is_finite() and width > 0.0) { fail :bad_bandwidth }
 
   if sample.only_value(values, weights) is some(value) { return :point_mass(value) }
-  :smooth(curve.new(Sample(values, weights), width))
+  :smooth(curve.new(Sample(values, weights), limits, width))
 }

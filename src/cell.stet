@@ -34,6 +34,12 @@ pub fn Cell.add(edit self, position: F64, weight: F64) {
   }
 }
 
+pub fn Cell.mirrored(self, mirror: F64) -> Cell {
+  var image = Cell { center: 2.0 * mirror - @center, moments: @moments }
+  for k in 1..term_count by 2 { image.moments[k] = -@moments[k] }
+  image
+}
+
 pub fn Cell.weight(self) -> F64 { @moments[0] }
 
 // Returns a derivative of the sum of the cell's bumps, at a position that's within reach.

@@ -4,10 +4,11 @@
 // keeps full precision whatever the scale of the sample, even for an outlier so large that its
 // whole bump falls between two floats.
 import ./cell { Cell, Order, cell_width, reach }
-import ./sample { Observation }
+import ./sample { Limits, Observation }
 
-// The height is zero outside the positions from `start` to `end`. weight_before[i] is the weight
-// of cells[..i].
+// The island runs from `start` to `end`, which are where its bumps fade out or meet a limit. The
+// cells are in order, and include the reflections that lie beyond the limits. weight_before[i] is
+// the weight of cells[..i], and weight_outside is the part of all that which lies below `start`.
 pub type Island {
   origin: F64,
   unit: F64,
@@ -15,17 +16,18 @@ pub type Island {
   pub readonly end: F64,
   cells: List<Cell>,
   weight_before: List<F64>,
+  weight_outside: F64,
 }
 
 // Splits sorted observations into islands. `unit` is the bandwidth.
-pub fn split(observations: [Observation], unit: F64) -> List<Island> {
+pub fn split(observations: [Observation], limits: Limits, unit: F64) -> List<Island> {
   var islands = List<Island>(), first = 0
   for next in 1..=observations.size {
     is_break = next == observations.size
       or (observations[next].value - observations[next - 1].value) / unit > 2.0 * reach
 
     if is_break {
-      islands.push(Island(observations[first..next], unit))
+      islands.push(Island(observations[first..next], limits, unit))
       first = next
     }
   }
@@ -33,16 +35,40 @@ pub fn split(observations: [Observation], unit: F64) -> List<Island> {
   islands
 }
 
-fn Island.new(observations: [Observation], unit: F64) -> Island {
+fn Island.new(observations: [Observation], limits: Limits, unit: F64) -> Island {
   require not observations.is_empty()
 
   origin = observations[0].value
   span = (observations[observations.size - 1].value - origin) / unit
-  cells = gather_cells(observations, origin, unit)
+  lower = (limits.lower - origin) / unit
+  upper = (limits.upper - origin) / unit
+  own = gather_cells(observations, origin, unit)
+  cells =
+    reflections(own, lower, upper).reversed() + own + reflections(own.reversed(), upper, lower)
   var weight_before: List<F64> = [0.0]
   for index, cell in cells { weight_before.push(weight_before[index] + cell.weight()) }
 
-  Island { origin, unit, start: -reach, end: span + reach, cells, weight_before }
+  start = max(lower, -reach)
+  end = min(upper, span + reach)
+  var made = Island { origin, unit, start, end, cells, weight_before, weight_outside: 0.0 }
+  made.weight_outside = made.weight_below(start)
+  made
+}
+
+// Returns the images of the cells that lie beyond `limit` and reach back inside it. Both lists
+// begin with the cell that's nearest to that limit. As between two facing mirrors, an image is
+// reflected again in the image of the opposite limit, and so on.
+fn reflections(cells: [Cell], limit: F64, opposite: F64) -> List<Cell> {
+  var images = List<Cell>(), row = copy cells, mirror = limit
+  loop {
+    row = row.map(cell => cell.mirrored(mirror))
+    near = row.filter(image => (image.center - limit).abs() < reach)
+    images.extend(near)
+    if near.size < row.size { return images }
+
+    row.reverse()
+    mirror += limit - opposite
+  }
 }
 
 fn gather_cells(observations: [Observation], origin: F64, unit: F64) -> List<Cell> {
@@ -62,7 +88,8 @@ fn gather_cells(observations: [Observation], origin: F64, unit: F64) -> List<Cel
 
 pub fn Island.position_of(self, value: F64) -> F64 { (value - @origin) / @unit }
 
-// Returns the weight per bandwidth at a position.
+// Returns the weight per bandwidth at a position. Like the methods below, it takes only positions
+// within the limits.
 pub fn Island.height(self, position: F64) -> F64 { @derivative(position, 0) }
 
 pub fn Island.derivative(self, position: F64, order: Order) -> F64 {
@@ -74,7 +101,8 @@ pub fn Island.weight(self) -> F64 { @weight_below(@end) }
 
 pub fn Island.weight_below(self, position: F64) -> F64 {
   (first, past) = @cells_in_reach(position)
-  @weight_before[first] + @cells[first..past].sum(cell => cell.weight_below(position))
+  partial = @cells[first..past].sum(cell => cell.weight_below(position))
+  @weight_before[first] + partial - @weight_outside
 }
 
 // Returns the range of the cells whose bumps reach a position.

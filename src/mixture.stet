@@ -1,8 +1,12 @@
-// The sum of all of a sample's bumps, at one bandwidth.
+// The sum of all of a sample's bumps, at one bandwidth, reflected at the limits.
 import ./cell { reach }
 import ./island { Island }
 import ./problem { Problem }
-import ./sample { Sample }
+import ./sample { Limits, Sample }
+
+// Between two limits, a bump this many times wider than their distance is flat to within 1e-18.
+// A wider one gives the same curve, and would only need more reflections.
+const flat_width = 3.0
 
 // `unit` is the length that the islands' positions count in. weight_before[i] is the weight of
 // islands[..i].
@@ -12,14 +16,14 @@ pub type Mixture {
   weight_before: List<F64>,
 }
 
-pub fn Mixture.new(sample: Sample, bandwidth: F64) -> Mixture fails Problem {
-  unit = bandwidth
+pub fn Mixture.new(sample: Sample, limits: Limits, bandwidth: F64) -> Mixture fails Problem {
+  unit = min(bandwidth, flat_width * (limits.upper - limits.lower))
 
   // Past these, the density or the distance between two points of the curve would be infinite.
   extent = (sample.highest() + reach * unit) - (sample.lowest() - reach * unit)
   if not (unit >= F64.smallest_normal() and extent.is_finite()) { fail :scale_out_of_range }
 
-  islands = island.split(sample.observations, unit)
+  islands = island.split(sample.observations, limits, unit)
   var weight_before: List<F64> = [0.0]
   for index, part in islands { weight_before.push(weight_before[index] + part.weight()) }
 
@@ -30,6 +34,7 @@ pub fn Mixture.total_weight(self) -> F64 { @weight_before[@islands.size] }
 
 pub fn Mixture.density_of(self, height: F64) -> F64 { height / @total_weight() / @unit }
 
+// This and `cumulative` take only values within the limits.
 pub fn Mixture.density(self, value: F64) -> F64 {
   nearest = @islands.get(@islands_below(value)) else return 0.0
   @density_of(nearest.height(nearest.position_of(value)))

@@ -5,7 +5,7 @@ test "the curve matches a plain sum of bumps" (seed: Int) {
   model = random_case(seed)
   curve = model.curve()
   margin = 10.0 * model.bandwidth
-  for x in grid(-margin, 10.0 + margin, 100) + model.values {
+  for x in grid(-margin, 10.0 + margin, 100) + grid(-1.0, 12.0, 26) + model.values {
     expect curve.density(x) >= 0.0
     expect curve.density(x).is_near(model.density(x), 1e-12 / model.bandwidth)
     expect curve.cumulative(x).is_near(model.cumulative(x), 1e-12)

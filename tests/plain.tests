@@ -3,9 +3,17 @@
 import kde { Curve, Options }
 import random
 
-pub data Plain { values: List<F64>, weights: List<F64>, bandwidth: F64 }
+pub data Plain {
+  values: List<F64>,
+  weights: List<F64>,
+  bandwidth: F64,
+  lower: F64 = -F64.infinity(),
+  upper: F64 = F64.infinity(),
+}
 
 pub fn Plain.density(self, x: F64) -> F64 {
+  if x < @lower or x > @upper { return 0.0 }
+
   @mean_over_bumps(center => {
     z = (x - center) / @bandwidth
     (-z * z / 2.0).exp() * 0.3989422804014327 / @bandwidth
@@ -13,18 +21,48 @@ pub fn Plain.density(self, x: F64) -> F64 {
 }
 
 pub fn Plain.cumulative(self, x: F64) -> F64 {
-  @mean_over_bumps(center => 0.5 + 0.5 * ((x - center) / @bandwidth * 0.7071067811865476).erf())
+  scale = 0.7071067811865476 / @bandwidth
+  to = x.clamp(@lower, @upper)
+  @mean_over_bumps(
+    center => (((to - center) * scale).erf() - ((@lower - center) * scale).erf()) / 2.0
+  )
 }
 
 fn Plain.mean_over_bumps(self, of_bump: fn(F64) -> F64) -> F64 {
   var sum = 0.0
-  for index, value in @values { sum += @weights[index] * of_bump(value) }
+  for index, value in @values {
+    for center in @images(value) { sum += @weights[index] * of_bump(center) }
+  }
+
   sum / @weights.sum()
+}
+
+// Returns a value and its reflections.
+fn Plain.images(self, value: F64) -> List<F64> {
+  if not @upper.is_finite() {
+    return [value, 2.0 * @lower - value].filter(x => x.is_finite())
+  }
+
+  if not @lower.is_finite() { return [value, 2.0 * @upper - value] }
+
+  period = 2.0 * (@upper - @lower)
+  count = 2 + (10.0 * @bandwidth / period).to_int_clamped()
+  var images = List<F64>()
+  for k in -count..=count {
+    images.extend([value + F64(k) * period, 2.0 * @lower - value + F64(k) * period])
+  }
+
+  images
 }
 
 // Returns the package's curve for the same input.
 pub fn Plain.curve(self) -> Curve {
-  curve_of(@values, Options { weights: @weights, bandwidth: :fixed(@bandwidth) })
+  curve_of(@values, Options {
+    weights: @weights,
+    lower: @lower,
+    upper: @upper,
+    bandwidth: :fixed(@bandwidth),
+  })
 }
 
 pub fn curve_of(values: [F64], options: Options) -> Curve {
@@ -33,7 +71,7 @@ pub fn curve_of(values: [F64], options: Options) -> Curve {
 }
 
 // Returns a sample between 0 and 10, with ties and uneven weights. Its bandwidth ranges from one
-// that isolates most values to one that's far wider than the sample.
+// that isolates most values to one that's far wider than the sample. It may have either limit.
 pub fn random_case(seed: Int) -> Plain {
   var rng = random.new(seed), values: List<F64> = [1.0, 8.5], weights: List<F64> = [1.0, 0.5]
   for _ in 0..rng.below(20) {
@@ -41,7 +79,10 @@ pub fn random_case(seed: Int) -> Plain {
     weights.push(if rng.chance(0.1) { 0.0 } else { rng.normal().exp() })
   }
 
-  Plain { values, weights, bandwidth: F64.pow(10.0, 3.5 * rng.float() - 1.7) }
+  bandwidth = F64.pow(10.0, 3.5 * rng.float() - 1.7)
+  lower = [-F64.infinity(), 0.0, -0.7][rng.below(3)]
+  upper = [F64.infinity(), 10.0, 12.0][rng.below(3)]
+  Plain { values, weights, bandwidth, lower, upper }
 }
 
 // Returns the ends of `steps` equal steps.
