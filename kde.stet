@@ -2,6 +2,7 @@
 
 pub module
 
+import ./src/bandwidth
 import ./src/curve
 import ./src/problem
 import ./src/sample { Limits, Sample }
@@ -10,7 +11,10 @@ pub type Curve = curve.Curve
 pub type Problem = problem.Problem
 
 // How to choose the standard deviation of the bump that's spread over each value.
-pub type Bandwidth = fixed(F64)
+pub type Bandwidth =
+  // A quick and steady rule of thumb, which tends to smooth too much if there are several peaks.
+  | silverman
+  | fixed(F64)
 
 pub data Options {
   // One for each value. Only their ratios matter, and a value whose weight is zero is left out.
@@ -19,20 +23,35 @@ pub data Options {
   // Natural limits, such as 0 for durations. Values may lie on them, and bumps are reflected there.
   lower: F64 = -F64.infinity(),
   upper: F64 = F64.infinity(),
-  bandwidth: Bandwidth,
+  bandwidth: Bandwidth = :silverman,
+
+  // How many independent observations the sample stands for, since more of them earn a narrower
+  // bandwidth. If the weights are counts, pass their total. By default, it's worked out from how
+  // uneven the weights are.
+  observations: Int? = none,
 }
 
 // A sample with one distinct value has no spread to smooth, so it gets no curve and no bandwidth.
 pub type Estimate = point_mass(F64) | smooth(Curve)
 
 // Estimates the distribution that the values came from. They can be in any order.
-pub fn estimate(values: [F64], options: Options) -> Estimate fails Problem {
+pub fn estimate(values: [F64], options: Options = Options {}) -> Estimate fails Problem {
   weights = options.weights else List.filled(values.size, 1.0)
   limits = Limits { lower: options.lower, upper: options.upper }
   sample.check(values, weights, limits)
-  :fixed(width) = options.bandwidth
-  if not (width.is_finite() and width > 0.0) { fail :bad_bandwidth }
+  if options.bandwidth is :fixed(width) and not (width.is_finite() and width > 0.0) {
+    fail :bad_bandwidth
+  }
 
   if sample.only_value(values, weights) is some(value) { return :point_mass(value) }
-  :smooth(curve.new(Sample(values, weights), limits, width))
+  if options.observations is some(count) and count < 2 { fail :too_few_observations }
+
+  sorted = Sample(values, weights)
+  size = options.observations.map(count => F64(count)) else bandwidth.effective_size(weights)
+  chosen = match options.bandwidth {
+    :silverman => bandwidth.silverman(sorted, size)
+    :fixed(width) => width
+  }
+
+  :smooth(curve.new(sorted, limits, chosen))
 }

@@ -7,6 +7,7 @@ pub type Problem =
   | outside_limits(Int)
   | bad_weight(Int)
   | bad_bandwidth
+  | too_few_observations
   | scale_out_of_range
 
 pub Problem is Shown {
@@ -19,6 +20,7 @@ pub Problem is Shown {
       :outside_limits(index) => "the value at index {index} is outside the limits"
       :bad_weight(index) => "the weight at index {index} is negative or isn't finite"
       :bad_bandwidth => "a fixed bandwidth has to be finite and above zero"
+      :too_few_observations => "two distinct values take at least two observations"
       :scale_out_of_range => "the curve is too wide or too narrow for 64-bit floats"
     }
   }

@@ -70,3 +70,8 @@ fn merge_ties(sorted: [Observation]) -> List<Observation> {
 pub fn Sample.lowest(self) -> F64 { @observations[0].value }
 
 pub fn Sample.highest(self) -> F64 { @observations[@observations.size - 1].value }
+
+// Returns the weighted mean of a function of the values.
+pub fn Sample.mean_of(self, of_value: fn(F64) -> F64) -> F64 {
+  @observations.sum(item => item.weight * of_value(item.value)) / @total_weight
+}

@@ -1,0 +1,85 @@
+import kde { Options }
+import ./plain { curve_of, random_case }
+
+// The yearly rainfall of 70 US cities in inches, which R has as `precip`.
+const rainfall: List<F64> = [
+  67.0, 54.7, 7.0, 48.5, 14.0, 17.2, 20.7, 13.0, 43.4, 40.2, 38.9, 54.5, 59.8, 48.3, 22.9, 11.5,
+  34.4, 35.1, 38.7, 30.8, 30.6, 43.1, 56.8, 40.8, 41.8, 42.5, 31.0, 31.7, 30.2, 25.9, 49.2, 37.0,
+  35.9, 15.0, 30.2, 7.2, 36.2, 45.5, 7.8, 33.4, 36.1, 40.2, 42.7, 42.5, 16.2, 39.0, 35.0, 37.0,
+  31.4, 37.6, 39.9, 36.2, 42.8, 46.4, 24.7, 49.1, 46.0, 35.9, 7.8, 48.2, 15.2, 32.5, 44.7, 42.6,
+  38.8, 17.4, 40.8, 29.1, 14.6, 59.2,
+]
+
+fn width_of(values: [F64], options: Options = Options {}) -> F64 {
+  curve_of(values, options).bandwidth
+}
+
+fn plain_quantile(sorted: [F64], probability: F64) -> F64 {
+  rank = F64(sorted.size - 1) * probability
+  index = rank.floor().to_int() else panic("a rank is finite")
+  sorted[index] + (rank - F64(index)) * (sorted[index + 1] - sorted[index])
+}
+
+fn plain_spread(values: [F64], normal_range: F64) -> F64 {
+  size = F64(values.size)
+  mean = values.sum() / size
+  deviation = (values.sum(x => (x - mean) * (x - mean)) / (size - 1.0)).sqrt()
+  range = plain_quantile(values.sorted(), 0.75) - plain_quantile(values.sorted(), 0.25)
+  if range == 0.0 { deviation } else { min(deviation, range / normal_range) }
+}
+
+expect width_of(rainfall).is_near(3.847892, 1e-6)
+
+test "Silverman's rule matches its textbook formula" (seed: Int) {
+  values = random_case(seed).values
+  expected = 0.9 * plain_spread(values, 1.34) * F64(values.size).pow(-0.2)
+  expect width_of(values).is_near(expected, 1e-12)
+}
+
+test "counts with their total give the bandwidth of the sample that they stand for" {
+  options = Options { weights: [3.0, 1.0, 2.0, 1.0], observations: 7 }
+  expanded = width_of([1.0, 1.0, 1.0, 2.0, 4.0, 4.0, 50.0])
+  expect width_of([1.0, 2.0, 4.0, 50.0], options).is_near(expanded, 1e-12)
+  expect kde.estimate([1.0, 2.0], Options {
+    observations: each(1, 0, -1),
+  }) fails :too_few_observations
+}
+
+test "uneven weights count as fewer observations" {
+  values: List<F64> = [1.0, 2.0, 4.0, 9.0]
+  weights: List<F64> = [3.0, 1.0, 1.0, 1.0]  // Kish's formula gives 36 / 12.
+  expected = width_of(values, Options { weights, observations: 3 })
+  expect width_of(values, Options { weights }).is_near(expected, 1e-12)
+}
+
+test "the bandwidth follows the values' scale, and ignores the weights' scale" (seed: Int) {
+  model = random_case(seed)
+  scale = each(1e-250, -3.0, 1e250)
+  scaled = Options { weights: model.weights.map(weight => weight * scale.abs()) }
+  width = width_of(model.values.map(value => value * scale), scaled) / scale.abs()
+  expect width.is_near(width_of(model.values, Options { weights: model.weights }), 1e-9)
+}
+
+test "equal quartiles fall back on the standard deviation, even when the ranks are rounded" {
+  count = each(1..40)
+  values = List.filled(count, 0.0) + List.filled(2 * count + 1, 1.0) + List.filled(count, 2.0)
+  weights: List<F64> = [F64(count), F64(2 * count + 1), F64(count)]
+  expected = 0.9 * plain_spread(values, 1.34) * F64(values.size).pow(-0.2)
+  expect width_of(values).is_near(expected, 1e-12)
+  options = Options { weights, observations: values.size }
+  expect width_of([0.0, 1.0, 2.0], options).is_near(expected, 1e-12)
+}
+
+test "a wild outlier doesn't widen the bumps" {
+  expect width_of(rainfall + [1e300]) == width_of(rainfall + [100.0])
+}
+
+test "values that barely differ, or barely count, still get a curve" {
+  expect width_of([0.3, 0.1 + 0.2]) > 0.0
+  expect width_of([0.0, 1.0], Options { weights: [1.0, 1e-200] }) > 0.0
+}
+
+test "a sample that floats can't hold a curve for is refused" {
+  expect kde.estimate([-1e308, 1e308]) fails :scale_out_of_range
+  expect kde.estimate([0.0, 5e-324]) fails :scale_out_of_range
+}
