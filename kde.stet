@@ -8,6 +8,8 @@ import ./src/problem
 import ./src/sample { Limits, Sample }
 
 pub type Curve = curve.Curve
+pub type Mode = curve.Mode
+pub type Share = curve.Share
 pub type Problem = problem.Problem
 
 // How to choose the standard deviation of the bump that's spread over each value.

@@ -1,6 +1,9 @@
 // A smooth density, and the questions that a caller can ask of it.
+import ./hills { Hill }
+import ./island { Island }
 import ./mixture { Mixture }
 import ./problem { Problem }
+import ./prominence
 import ./sample { Limits, Sample }
 
 pub type Curve {
@@ -10,6 +13,12 @@ pub type Curve {
   pub readonly upper: F64,
   mixture: Mixture,
 }
+
+pub type Share = F64 where 0.0 <= it <= 1.0
+
+// A peak of the density. Its prominence is how far one has to descend from it to reach a higher
+// peak, as a share of the highest peak's density. The highest peak's prominence is 1.
+pub data Mode { x: F64, density: F64, prominence: F64 }
 
 // This isn't a method, since the package's users can call those.
 pub fn new(sample: Sample, limits: Limits, bandwidth: F64) -> Curve fails Problem {
@@ -38,4 +47,34 @@ pub fn Curve.cumulative(self, x: F64) -> F64 {
 
   // Rounding can leave a sum just outside the range of a probability.
   @mixture.cumulative(x).clamp(0.0, 1.0)
+}
+
+// Returns the peaks from left to right, including any at a limit. A flat top counts once. To count
+// only the peaks that stand out, pass a prominence such as 0.05.
+pub fn Curve.modes(self, min_prominence: Share = 0.0) -> List<Mode> {
+  var row = List<Hill>(), xs = List<F64>()
+  for island in @mixture.islands {
+    for hill in hills.find(island) {
+      row.push(hill)
+      xs.push(@value_at(island, hill.peak.position))
+    }
+  }
+
+  prominences = prominence.of_each(row)
+  highest = prominences.max() else panic("every island has a hill")
+  modes = List.filled_by(row.size, index => Mode {
+    x: xs[index],
+    density: @mixture.density_of(row[index].peak.height),
+    prominence: prominences[index] / highest,
+  })
+
+  modes.filter(mode => mode.prominence >= max(min_prominence, hills.noise))
+}
+
+// Converts a position back to a value. Rounding never moves it off a limit, or past one.
+fn Curve.value_at(self, island: Island, position: F64) -> F64 {
+  if position <= island.position_of(@lower) { return @lower }
+  if position >= island.position_of(@upper) { return @upper }
+
+  island.value_at(position).clamp(@lower, @upper)
 }

@@ -6,12 +6,15 @@
 import ./cell { Cell, Order, cell_width, reach }
 import ./sample { Limits, Observation }
 
+// `span` is the position of the last value.
+//
 // The island runs from `start` to `end`, which are where its bumps fade out or meet a limit. The
 // cells are in order, and include the reflections that lie beyond the limits. weight_before[i] is
 // the weight of cells[..i], and weight_outside is the part of all that which lies below `start`.
 pub type Island {
   origin: F64,
   unit: F64,
+  span: F64,
   pub readonly start: F64,
   pub readonly end: F64,
   cells: List<Cell>,
@@ -50,7 +53,7 @@ fn Island.new(observations: [Observation], limits: Limits, unit: F64) -> Island 
 
   start = max(lower, -reach)
   end = min(upper, span + reach)
-  var made = Island { origin, unit, start, end, cells, weight_before, weight_outside: 0.0 }
+  var made = Island { origin, unit, span, start, end, cells, weight_before, weight_outside: 0.0 }
   made.weight_outside = made.weight_below(start)
   made
 }
@@ -87,6 +90,14 @@ fn gather_cells(observations: [Observation], origin: F64, unit: F64) -> List<Cel
 }
 
 pub fn Island.position_of(self, value: F64) -> F64 { (value - @origin) / @unit }
+
+pub fn Island.value_at(self, position: F64) -> F64 { @origin + position * @unit }
+
+// Returns two positions such that the height only rises before the first, and only falls after the
+// second. They're the outermost values, unless a limit is close enough to reflect those.
+pub fn Island.uneven_part(self) -> (F64, F64) {
+  (if @start > -reach { @start } else { 0.0 }, if @end < @span + reach { @end } else { @span })
+}
 
 // Returns the weight per bandwidth at a position. Like the methods below, it takes only positions
 // within the limits.

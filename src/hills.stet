@@ -1,0 +1,106 @@
+// Divides an island into hills, each of which rises to one peak and then falls.
+import ./cell { Order }
+import ./island { Island }
+import ./grid
+import ./roots
+
+// A rise or a dip that's under this share of the highest peak is taken for rounding noise.
+pub const noise = 1e-10
+
+// Positions are found to within this many bandwidths.
+pub const precision = 1e-12
+
+// The scan reads the curve at least this often, in bandwidths.
+const scan_step = 0.25
+
+pub data Spot { position: F64, height: F64 }
+
+// A hill whose peak is at a limit has only one slope, so its peak is also its start or its end.
+pub data Hill { start: Spot, peak: Spot, end: Spot }
+
+// Returns the hills in order. There's at least one, and together they cover the island.
+pub fn find(island: Island) -> List<Hill> {
+  spots = outline(island)
+  least_step = noise * highest(spots).height
+
+  // `top` is the highest spot since the hill's start, and `dip` is the lowest since `top`.
+  var hills = List<Hill>(), start = 0, top = 0, dip = 0
+  for index, spot in spots {
+    if spot.height < spots[dip].height { dip = index }
+    if min(spots[top].height, spot.height) - spots[dip].height > least_step {
+      hills.push(hill_of(island, spots[start..dip + 1]))
+      (start, top, dip) = (dip, index, index)
+    } else if spot.height > spots[top].height {
+      (top, dip) = (index, index)
+    }
+  }
+
+  hills.push(hill_of(island, spots[start..]))
+  hills
+}
+
+fn hill_of(island: Island, spots: [Spot]) -> Hill {
+  Hill { start: spots[0], peak: peak_of(island, spots), end: spots[spots.size - 1] }
+}
+
+// Rounding decides which spot of a flat top is the highest, so such a peak is put in the middle.
+// A top that meets just one limit goes on in the reflection, and so its middle is that limit.
+fn peak_of(island: Island, spots: [Spot]) -> Spot {
+  best = highest(spots)
+  top = spots.filter(spot => spot.height >= best.height * (1.0 - noise))
+  (first, last) = (top[0], top[top.size - 1])
+  meets_lower = first.position == island.start
+  meets_upper = last.position == island.end
+  if meets_lower != meets_upper {
+    return if meets_lower { first } else { last }
+  }
+
+  if not meets_lower and last.position - first.position < scan_step { return best }
+
+  spot_at(island, (first.position + last.position) / 2.0)
+}
+
+fn highest(spots: [Spot]) -> Spot {
+  spots.max_by(spot => spot.height) else panic("a hill has at least one spot")
+}
+
+fn spot_at(island: Island, position: F64) -> Spot {
+  Spot { position, height: island.height(position) }
+}
+
+// Returns spots from the island's start to its end, between which the height only rises or falls.
+//
+// A grid alone would miss a peak and a dip that lie within one step. But between two zeros of one
+// derivative lies a zero of the next, so adding the zeros of the higher ones first separates them.
+fn outline(island: Island) -> List<Spot> {
+  (from, to) = island.uneven_part()
+  positions = [island.start] + grid.spanning(from, to, scan_step) + [island.end]
+  coarse = positions.map(position => spot_at(island, position))
+  with_zeros(island, with_zeros(island, with_zeros(island, coarse, 3), 2), 1)
+}
+
+// Adds a spot wherever a derivative changes sign between two neighbors.
+fn with_zeros(island: Island, spots: [Spot], order: Order) -> List<Spot> {
+  derivatives = spots.map(spot => island.derivative(spot.position, order))
+  var refined: List<Spot> = [spots[0]]
+  for right in 1..spots.size {
+    left = right - 1
+    (below, above) = if derivatives[left] < 0.0 { (left, right) } else { (right, left) }
+
+    // Where the curve is flat, the sign changes at random, and isn't worth following.
+    is_flat = derivatives[above] - derivatives[below] < 0.01 * noise * spots[left].height
+    if derivatives[below] < 0.0 <= derivatives[above] and not is_flat {
+      (_, zero) = roots.narrow(
+        spots[below].position,
+        spots[above].position,
+        precision,
+        position => island.derivative(position, order),
+      )
+      refined.push(spot_at(island, zero))
+    }
+
+    refined.push(spots[right])
+  }
+
+  refined
+}

@@ -1,0 +1,34 @@
+// A peak's prominence is how far one has to descend from it to reach a higher peak. The highest
+// has none to reach, so its prominence is its height. Of equal peaks, the first counts as higher.
+import ./hills { Hill }
+
+// Returns the prominence of each hill in a row.
+pub fn of_each(row: [Hill]) -> List<F64> {
+  forward = row.map(hill => Climb { from: hill.start.height, to: hill.peak.height })
+  backward = row.reversed().map(hill => Climb { from: hill.end.height, to: hill.peak.height })
+  left = saddles(forward, (earlier, peak) => earlier >= peak)
+  right = saddles(backward, (later, peak) => later > peak).reversed()
+  List.filled_by(row.size, index => row[index].peak.height - max(left[index], right[index]))
+}
+
+type Climb { from: F64, to: F64 }
+
+// For each peak on a walk, returns the lowest height since the last higher peak, or 0 if there was
+// no higher one.
+fn saddles(walk: [Climb], is_higher: fn(F64, F64) -> Bool) -> List<F64> {
+  // These are the peaks that nothing has topped since, each with the lowest height on the way to it
+  // from the one before.
+  var unbeaten = List<Climb>(), found = List<F64>()
+  for climb in walk {
+    var lowest = climb.from
+    while unbeaten.last() is some(last) and not is_higher(last.to, climb.to) {
+      lowest = min(lowest, last.from)
+      _ = unbeaten.pop()
+    }
+
+    found.push(if unbeaten.is_empty() { 0.0 } else { lowest })
+    unbeaten.push(Climb { from: lowest, to: climb.to })
+  }
+
+  found
+}
