@@ -4,11 +4,14 @@ pub module
 
 import ./src/bandwidth
 import ./src/curve
+import ./src/intervals
 import ./src/problem
 import ./src/sample { Limits, Sample }
 
 pub type Curve = curve.Curve
 pub type Mode = curve.Mode
+pub type Region = curve.Region
+pub type Interval = intervals.Interval
 pub type Share = curve.Share
 pub type Problem = problem.Problem
 

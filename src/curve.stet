@@ -1,5 +1,7 @@
 // A smooth density, and the questions that a caller can ask of it.
+import ./densest
 import ./hills { Hill }
+import ./intervals { Interval }
 import ./island { Island }
 import ./mixture { Mixture }
 import ./problem { Problem }
@@ -19,6 +21,9 @@ pub type Share = F64 where 0.0 <= it <= 1.0
 // A peak of the density. Its prominence is how far one has to descend from it to reach a higher
 // peak, as a share of the highest peak's density. The highest peak's prominence is 1.
 pub data Mode { x: F64, density: F64, prominence: F64 }
+
+// The density is at least `threshold` in the intervals, and at most `threshold` outside them.
+pub data Region { intervals: List<Interval>, threshold: F64 }
 
 // This isn't a method, since the package's users can call those.
 pub fn new(sample: Sample, limits: Limits, bandwidth: F64) -> Curve fails Problem {
@@ -69,6 +74,29 @@ pub fn Curve.modes(self, min_prominence: Share = 0.0) -> List<Mode> {
   })
 
   modes.filter(mode => mode.prominence >= max(min_prominence, hills.noise))
+}
+
+// Returns the narrowest region that holds the given probability. Its intervals are sorted and
+// disjoint. If the curve is flat at the threshold, several regions tie, and this is one of them.
+pub fn Curve.highest_density_region(self, probability: Share) -> Region {
+  part = densest.part(@mixture, probability)
+  var pieces = List<Interval>()
+  for stretch in part.stretches {
+    if stretch.from < stretch.to {
+      pieces.push(@enclosing(@mixture.islands[stretch.island], stretch.from, stretch.to))
+    }
+  }
+
+  Region { intervals: intervals.union(pieces), threshold: @mixture.density_of(part.level) }
+}
+
+// Converts a range of positions to values. It rounds outward, so that no probability is lost where
+// the floats are coarse beside the bandwidth.
+fn Curve.enclosing(self, island: Island, from: F64, to: F64) -> Interval {
+  var low = @value_at(island, from), high = @value_at(island, to)
+  if island.position_of(low) > from { low = low.nextafter(@lower) }
+  if island.position_of(high) < to { high = high.nextafter(@upper) }
+  Interval { low, high }
 }
 
 // Converts a position back to a value. Rounding never moves it off a limit, or past one.
