@@ -19,6 +19,8 @@ pub type Problem = problem.Problem
 pub type Bandwidth =
   // A quick and steady rule of thumb, which tends to smooth too much if there are several peaks.
   | silverman
+  // This follows peaks and skew more closely, and takes a few times as long.
+  | sheather_jones
   | fixed(F64)
 
 pub data Options {
@@ -55,6 +57,7 @@ pub fn estimate(values: [F64], options: Options = Options {}) -> Estimate fails 
   size = options.observations.map(count => F64(count)) else bandwidth.effective_size(weights)
   chosen = match options.bandwidth {
     :silverman => bandwidth.silverman(sorted, size)
+    :sheather_jones => bandwidth.sheather_jones(sorted, limits, size)
     :fixed(width) => width
   }
 

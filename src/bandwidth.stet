@@ -1,6 +1,14 @@
-// Chooses a bandwidth from a sample that has at least two distinct values. With equal weights,
-// each rule gives what R's does.
-import ./sample { Sample }
+// Chooses a bandwidth from a sample that has at least two distinct values. With equal weights
+// and no limits, each rule follows R's formula.
+import math { pi }
+import ./cell { Order }
+import ./mixture { Mixture }
+import ./problem { Problem }
+import ./roots
+import ./sample { Limits, Sample }
+
+// A mixture whose roughness is under this is flat, apart from rounding noise.
+const flat_roughness = 1e-20
 
 // Returns how many independent observations the weights are worth, by Kish's formula. That's the
 // number of values when the weights are equal.
@@ -16,6 +24,60 @@ pub fn effective_size(weights: [F64]) -> F64 {
 // Silverman's rule of thumb, which is R's bw.nrd0. `size` is the number of observations.
 pub fn silverman(sample: Sample, size: F64) -> F64 {
   0.9 * spread(sample, size, 1.34) * size.pow(-0.2)
+}
+
+// Sheather and Jones's "solve the equation" rule, which is R's bw.SJ. The best bandwidth depends on
+// how sharply the true density bends. That's estimated from a pilot curve, whose own best bandwidth
+// depends on the answer. Pilot curves are reflected, so that a cliff at a limit isn't taken for a
+// sharp bend.
+pub fn sheather_jones(sample: Sample, limits: Limits, size: F64) -> F64 fails Problem {
+  scale = spread(sample, size, 1.349)
+  pilots = Pilots { sample, limits, size, scale }
+
+  // An even sample between two limits asks for ever wider bumps, and these are enough to flatten
+  // it.
+  widest = sample.highest() - sample.lowest()
+  second = pilots.roughness(1.24 * size.pow(-1.0 / 7.0), 2)
+  third = pilots.roughness(1.23 * size.pow(-1.0 / 9.0), 3)
+  if second == 0.0 or third == 0.0 { return widest }
+
+  pilot_factor = 1.357 * (second / third).pow(1.0 / 7.0)
+  solution = fixed_point(size.pow(-0.2), widest / scale, width => {
+    roughness = pilots.roughness(pilot_factor * width.pow(5.0 / 7.0), 2)
+    (2.0 * pi.sqrt() * size * roughness).pow(-0.2)
+  })
+
+  if solution is some(width) { scale * width } else { widest }
+}
+
+// Lengths here are in units of `scale`, so that their high powers stay in range.
+type Pilots { sample: read Sample, limits: Limits, size: F64, scale: F64 }
+
+// Estimates the integral of the square of one of the density's derivatives. The textbook sums a
+// kernel of this width over all pairs of values. That equals the integral for a curve whose bumps
+// have half the variance, which takes linear time.
+fn Pilots.roughness(self, width: F64, order: Order) -> F64 fails Problem {
+  narrower = width / F64.sqrt(2.0)
+  integral = Mixture(@sample, @limits, narrower * @scale).roughness(order)
+  if integral < flat_roughness { return 0.0 }
+
+  integral / narrower.powi(2 * order + 1) * @size / (@size - 1.0)
+}
+
+// Returns a width that `improve` leaves as it is, or none if it finds none up to `widest`. Rounded
+// data has a second such width, which puts a spike on each value, so this searches outward from a
+// guess. A width that's small enough is always improved to a larger one.
+fn fixed_point(guess: F64, widest: F64, improve: fn(F64) -> F64 fails Problem) -> F64?
+    fails Problem {
+  var narrow = guess, wide = guess
+  while improve(narrow) < narrow { (narrow, wide) = (narrow / 2.0, narrow) }
+  while wide == narrow or improve(wide) >= wide {
+    if wide >= widest { return none }
+    (narrow, wide) = (wide, 2.0 * wide)
+  }
+
+  (width, _) = roots.narrow(wide, narrow, 1e-8 * narrow, width => improve(width) - width)
+  width
 }
 
 // Estimates the standard deviation in a way that outliers can't inflate. `normal_range` is the

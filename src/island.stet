@@ -4,6 +4,7 @@
 // keeps full precision whatever the scale of the sample, even for an outlier so large that its
 // whole bump falls between two floats.
 import ./cell { Cell, Order, cell_width, reach }
+import ./grid
 import ./sample { Limits, Observation }
 
 // `span` is the position of the last value.
@@ -114,6 +115,14 @@ pub fn Island.weight_below(self, position: F64) -> F64 {
   (first, past) = @cells_in_reach(position)
   partial = @cells[first..past].sum(cell => cell.weight_below(position))
   @weight_before[first] + partial - @weight_outside
+}
+
+// Integrates the square of a derivative over the island. The trapezoid rule is exact to rounding at
+// this step, since the integrand is smooth, and at each end either fades out or is symmetric.
+pub fn Island.roughness(self, order: Order) -> F64 {
+  squares = grid.spanning(@start, @end, 0.5).map(position => @derivative(position, order).powi(2))
+  steps = squares.size - 1
+  (squares.sum() - (squares[0] + squares[steps]) / 2.0) * (@end - @start) / F64(steps)
 }
 
 // Returns the range of the cells whose bumps reach a position.

@@ -1,5 +1,5 @@
 // The sum of all of a sample's bumps, at one bandwidth, reflected at the limits.
-import ./cell { reach }
+import ./cell { Order, reach }
 import ./island { Island }
 import ./problem { Problem }
 import ./sample { Limits, Sample }
@@ -44,6 +44,11 @@ pub fn Mixture.cumulative(self, value: F64) -> F64 {
   index = @islands_below(value)
   nearest = @islands.get(index) else return 1.0
   (@weight_before[index] + nearest.weight_below(nearest.position_of(value))) / @total_weight()
+}
+
+// Integrates the square of a derivative of the density, with lengths measured in `unit`.
+pub fn Mixture.roughness(self, order: Order) -> F64 {
+  @islands.sum(part => part.roughness(order)) / @total_weight().powi(2)
 }
 
 // Counts the islands that end below a value.

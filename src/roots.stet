@@ -3,7 +3,8 @@
 // Returns two points that are at most `tolerance` apart, or are neighboring floats, with a root of
 // f between them. f has to be below zero at `below` and not at `above`, which can be in either
 // order, and the same holds for the two results.
-pub fn narrow(below: F64, above: F64, tolerance: F64, f: fn(F64) -> F64) -> (F64, F64) {
+pub fn narrow<E>(below: F64, above: F64, tolerance: F64, f: fn(F64) -> F64 fails E) -> (F64, F64)
+    fails E {
   var negative = End { at: below, value: f(below) }, positive = End { at: above, value: f(above) }
   var was_negative: Bool? = none, slow_steps = 0, width_to_halve = (above - below).abs()
   loop {

@@ -1,5 +1,7 @@
 import kde { Options }
-import ./plain { curve_of, random_case }
+import math { pi }
+import random
+import ./plain { curve_of, grid, random_case }
 
 // The yearly rainfall of 70 US cities in inches, which R has as `precip`.
 const rainfall: List<F64> = [
@@ -82,4 +84,83 @@ test "values that barely differ, or barely count, still get a curve" {
 test "a sample that floats can't hold a curve for is refused" {
   expect kde.estimate([-1e308, 1e308]) fails :scale_out_of_range
   expect kde.estimate([0.0, 5e-324]) fails :scale_out_of_range
+}
+
+const sheather_jones = Options { bandwidth: :sheather_jones }
+
+// R's bw.SJ(precip) is 3.93. It bins the values and solves loosely, so only the first digits agree.
+expect width_of(rainfall, sheather_jones).is_near(3.93, 0.02)
+
+// Sums the fourth or sixth derivative of a bump over all pairs, as Sheather and Jones's paper does.
+fn pair_sum(values: [F64], is_reflected: Bool, width: F64, order: Int) -> F64 {
+  partners = if is_reflected { values.flat_map(x => [x, -x]) } else { copy values }
+  sum = values.sum(a => partners.sum(b => {
+    s = ((a - b) / width).powi(2)
+    polynomial = if order == 4 {
+      s * s - 6.0 * s + 3.0
+    } else {
+      s * s * s - 15.0 * s * s + 45.0 * s - 15.0
+    }
+
+    polynomial * (-s / 2.0).exp() / (2.0 * pi).sqrt()
+  }))
+
+  sum / F64(values.size * (values.size - 1)) / width.powi(order + 1)
+}
+
+test "the Sheather-Jones bandwidth solves the paper's equation" (seed: Int) {
+  values = random_case(seed).values
+  lower = each(-F64.infinity(), 0.0)
+  width = width_of(values, Options { ..sheather_jones, lower })
+  size = F64(values.size)
+  scale = plain_spread(values, 1.349)
+  fourth = pair_sum(values, lower == 0.0, 1.24 * scale * size.pow(-1.0 / 7.0), 4)
+  sixth = pair_sum(values, lower == 0.0, 1.23 * scale * size.pow(-1.0 / 9.0), 6)
+  pilot = 1.357 * (-fourth / sixth).pow(1.0 / 7.0) * width.pow(5.0 / 7.0)
+  solved = (1.0 / (2.0 * pi.sqrt() * size * pair_sum(values, lower == 0.0, pilot, 4))).pow(0.2)
+  expect (width / solved).is_near(1.0, 1e-7)
+}
+
+test "Sheather-Jones takes weights, limits and any scale" (seed: Int) {
+  model = random_case(seed)
+  scale = each(1e-250, 1e250)
+  options = Options {
+    ..sheather_jones,
+    weights: model.weights,
+    lower: model.lower,
+    upper: model.upper,
+  }
+
+  scaled = Options { ..options, lower: model.lower * scale, upper: model.upper * scale }
+  width = width_of(model.values.map(value => value * scale), scaled) / scale
+  expect (width / width_of(model.values, options)).is_near(1.0, 1e-6)
+}
+
+test "Sheather-Jones gives counts the bandwidth of the sample that they stand for" {
+  options = Options { ..sheather_jones, weights: [3.0, 1.0, 2.0, 1.0], observations: 7 }
+  expanded = width_of([1.0, 1.0, 1.0, 2.0, 4.0, 4.0, 50.0], sheather_jones)
+  expect width_of([1.0, 2.0, 4.0, 50.0], options).is_near(expanded, 1e-7)
+}
+
+test "Sheather-Jones separates peaks that the rule of thumb runs together" {
+  var rng = random.new(1)
+  values = List.filled_by(500, index => F64(index % 5) + 0.1 * rng.normal())
+  expect curve_of(values, sheather_jones).modes(0.5).size == 5
+  expect curve_of(values, Options {}).modes(0.5).size == 1
+}
+
+test "Sheather-Jones doesn't take a limit for a sharp bend" {
+  // These are the quantiles of the right half of a bell, the logistic one.
+  values = grid(0.0005, 0.9995, 999).map(share => share.atanh())
+  expect width_of(values, Options { ..sheather_jones, lower: 0.0 })
+    > 2.0 * width_of(values, sheather_jones)
+
+  even = curve_of(grid(0.005, 0.995, 99), Options { ..sheather_jones, lower: 0.0, upper: 1.0 })
+  expect even.bandwidth.is_near(0.99, 1e-12) and even.density(0.0).is_near(1.0, 1e-12)
+}
+
+test "Sheather-Jones isn't thrown by rounded values or a wild outlier" {
+  var rng = random.new(3)
+  ages = List.filled_by(5000, _ => (40.0 + 12.0 * rng.normal()).round())
+  expect curve_of(ages + [1e300], sheather_jones).modes(0.05).size == 1
 }
