@@ -9,6 +9,7 @@ import ./src/problem
 import ./src/sample { Limits, Sample }
 
 pub type Curve = curve.Curve
+pub type Point = curve.Point
 pub type Mode = curve.Mode
 pub type Region = curve.Region
 pub type Interval = intervals.Interval

@@ -1,5 +1,6 @@
 // A smooth density, and the questions that a caller can ask of it.
 import ./densest
+import ./grid
 import ./hills { Hill }
 import ./intervals { Interval }
 import ./island { Island }
@@ -7,6 +8,13 @@ import ./mixture { Mixture }
 import ./problem { Problem }
 import ./prominence
 import ./sample { Limits, Sample }
+
+// A chart ends this many bandwidths past the outermost values, where a bump has 0.03% of its
+// height.
+const chart_margin = 4.0
+
+// Points on a chart are at most this many bandwidths apart, wherever the curve isn't zero.
+const chart_step = 0.125
 
 pub type Curve {
   // The standard deviation of each bump.
@@ -24,6 +32,8 @@ pub data Mode { x: F64, density: F64, prominence: F64 }
 
 // The density is at least `threshold` in the intervals, and at most `threshold` outside them.
 pub data Region { intervals: List<Interval>, threshold: F64 }
+
+pub data Point { x: F64, density: F64 }
 
 // This isn't a method, since the package's users can call those.
 pub fn new(sample: Sample, limits: Limits, bandwidth: F64) -> Curve fails Problem {
@@ -52,6 +62,31 @@ pub fn Curve.cumulative(self, x: F64) -> F64 {
 
   // Rounding can leave a sum just outside the range of a probability.
   @mixture.cumulative(x).clamp(0.0, 1.0)
+}
+
+// Returns points to join with lines, from left to right. They skip the gaps in the sample, so
+// unlike an even grid, they can't step over a peak when an outlier stretches the axis.
+pub fn Curve.points(self) -> List<Point> {
+  var points = List<Point>()
+  for index, island in @mixture.islands {
+    (first, last) = island.uneven_part()
+    from = if index == 0 { max(island.start, first - chart_margin) } else { island.start }
+    to = if index == @mixture.islands.size - 1 {
+      min(island.end, last + chart_margin)
+    } else {
+      island.end
+    }
+
+    ends = @enclosing(island, from, to)
+    positions = grid.spanning(from, to, chart_step)
+    inner = positions[1..positions.size - 1].map(position => @value_at(island, position))
+    for x in [ends.low] + inner + [ends.high] {
+      if points.last() is some(previous) and x <= previous.x { continue }
+      points.push(Point { x, density: @density(x) })
+    }
+  }
+
+  points
 }
 
 // Returns the peaks from left to right, including any at a limit. A flat top counts once. To count
