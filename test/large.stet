@@ -1,0 +1,56 @@
+// Runs large samples of awkward shapes through every call, and prints how long each took. It takes
+// the number of values as an optional argument.
+import kde { Curve, Options }
+import random
+
+type WrongAnswer { what: Text }
+
+WrongAnswer is Shown {
+  fn text(self) -> Text { @what }
+}
+
+fn run(name: Str, values: [F64], options: Options) {
+  started = Clock.monotonic()
+  :smooth(curve) = kde.estimate(values, options) else fail WrongAnswer { what: "{name}: no curve" }
+  built = Clock.monotonic()
+  modes = curve.modes()
+  counted = Clock.monotonic()
+  intervals = curve.highest_density_region(0.9).intervals
+  enclosed = Clock.monotonic()
+  points = curve.points()
+  Console.print(
+    "{name}: estimate {built - started}, {modes.size} modes {counted - built}, "
+      + "region {enclosed - counted}, {points.size} points {Clock.monotonic() - enclosed}"
+  )
+
+  held = intervals.sum(interval => curve.cumulative(interval.high) - curve.cumulative(interval.low))
+  if not held.is_near(0.9, 1e-9) { fail WrongAnswer { what: "{name}: the region holds {held}" } }
+  if options.weights is none and not options.lower.is_finite() {
+    compare_with_plain_sum(name, values, curve)
+  }
+}
+
+fn compare_with_plain_sum(name: Str, values: [F64], curve: Curve) {
+  x = values[0]
+  bumps = values.sum(value => (-0.5 * ((x - value) / curve.bandwidth).powi(2)).exp())
+  expected = bumps * 0.3989422804014327 / curve.bandwidth / F64(values.size)
+  if not (curve.density(x) / expected).is_near(1.0, 1e-9) {
+    fail WrongAnswer { what: "{name}: the density is {curve.density(x)}, and not {expected}" }
+  }
+}
+
+fn main() {
+  count = Env.args().first()?.to_int() else 200_000
+  var rng = random.new(1)
+  bell = List.filled_by(count, _ => rng.normal())
+  heavy_tails = bell.map(value => value / rng.normal())
+  weights = bell.map(_ => rng.normal().exp())
+  even = List.filled_by(count, index => F64(index))
+
+  run("bell", bell, Options {})
+  run("bell, Sheather-Jones", bell, Options { bandwidth: :sheather_jones })
+  run("weighted durations", bell.map(value => value.exp()), Options { weights, lower: 0.0 })
+  run("heavy tails, Sheather-Jones", heavy_tails, Options { bandwidth: :sheather_jones })
+  run("one long plateau", even, Options { bandwidth: :fixed(100.0) })
+  run("a peak for each value", even[..count / 20], Options { bandwidth: :fixed(0.01) })
+}
