@@ -44,7 +44,7 @@ test "the modes are the peaks that a fine scan of the plain curve finds" (seed: 
   model = random_case(seed)
   if model.bandwidth > 3.0 { return }  // Between limits, a wider one leaves only noise to scan.
 
-  xs = grid(max(model.lower, -1.0), min(model.upper, 11.0), 2400)
+  xs = grid(max(model.lower, -1.0), min(model.upper, 12.0), 2600)
   heights = [0.0] + xs.map(x => model.density(x)) + [0.0]
   modes = model.curve().modes()
   for index, x in xs {
