@@ -44,6 +44,26 @@ pub type Estimate = point_mass(F64) | smooth(Curve)
 
 // Estimates the distribution that the values came from. They can be in any order.
 pub fn estimate(values: [F64], options: Options = Options {}) -> Estimate fails Problem {
+  spec masses = options.weights else values.map(_ => 1.0)
+  spec is_valid = sample.is_valid(values, masses, options.lower, options.upper)
+
+  claim if succeeds { is_valid }
+  claim if succeeds {
+    match result {
+      :point_mass(only) => sample.has_all_weight(only, values, masses)
+      :smooth(made) => identical(made.lower, options.lower)
+        and identical(made.upper, options.upper)
+        and every only: F64 { not sample.has_all_weight(only, values, masses) }
+    }
+  }
+
+  // A sample with one distinct value is never refused for its lack of spread.
+  claim if is_valid and options.bandwidth is not :fixed(_) {
+    every only: F64 {
+      if sample.has_all_weight(only, values, masses) { succeeds }
+    }
+  }
+
   weights = options.weights else List.filled(values.size, 1.0)
   limits = Limits { lower: options.lower, upper: options.upper }
   sample.check(values, weights, limits)

@@ -37,6 +37,10 @@ pub data Point { x: F64, density: F64 }
 
 // This isn't a method, since the package's users can call those.
 pub fn new(sample: Sample, limits: Limits, bandwidth: F64) -> Curve fails Problem {
+  claim if succeeds {
+    identical(result.lower, limits.lower) and identical(result.upper, limits.upper)
+  }
+
   Curve {
     bandwidth,
     lower: limits.lower,
@@ -47,6 +51,9 @@ pub fn new(sample: Sample, limits: Limits, bandwidth: F64) -> Curve fails Proble
 
 // Returns the probability per unit of x. A NaN gives NaN.
 pub fn Curve.density(self, x: F64) -> F64 {
+  claim not (result < 0.0)
+  claim if x < @lower or x > @upper { result == 0.0 }
+
   if x.is_nan() { return x }
   if x < @lower or x > @upper { return 0.0 }
 
@@ -56,6 +63,9 @@ pub fn Curve.density(self, x: F64) -> F64 {
 
 // Returns the probability of a value that's at most x. A NaN gives NaN.
 pub fn Curve.cumulative(self, x: F64) -> F64 {
+  claim not (result < 0.0 or result > 1.0)
+  claim if x <= @lower { result == 0.0 } else if x >= @upper { result == 1.0 }
+
   if x.is_nan() { return x }
   if x <= @lower { return 0.0 }
   if x >= @upper { return 1.0 }
@@ -114,6 +124,8 @@ pub fn Curve.modes(self, min_prominence: Share = 0.0) -> List<Mode> {
 // Returns the narrowest region that holds the given probability. Its intervals are sorted and
 // disjoint. If the curve is flat at the threshold, several regions tie, and this is one of them.
 pub fn Curve.highest_density_region(self, probability: Share) -> Region {
+  claim intervals.are_sorted_and_disjoint(result.intervals)
+
   part = densest.part(@mixture, probability)
   var pieces = List<Interval>()
   for stretch in part.stretches {

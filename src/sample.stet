@@ -10,7 +10,22 @@ pub data Observation { value: F64, weight: F64 }
 // that the caller gave, so their sums can't overflow, and are exact when the weights are equal.
 pub data Sample { observations: List<Observation>, total_weight: F64 }
 
+pub spec fn is_valid(values: [F64], weights: [F64], lower: F64, upper: F64) -> Bool {
+  weights.size == values.size
+    and (every value in values { value.is_finite() and lower <= value <= upper })
+    and (every weight in weights { weight.is_finite() and weight >= 0.0 })
+    and any weight in weights { weight > 0.0 }
+}
+
+pub spec fn has_all_weight(only: F64, values: [F64], weights: [F64]) -> Bool {
+  weights.size == values.size and every i in 0..values.size {
+    if weights[i] > 0.0 { values[i] == only }
+  }
+}
+
 pub fn check(values: [F64], weights: [F64], limits: Limits) fails Problem {
+  claim succeeds == is_valid(values, weights, limits.lower, limits.upper)
+
   if not (limits.lower <= limits.upper) { fail :bad_limits }
   if weights.size != values.size { fail :wrong_weight_count }
 
@@ -26,6 +41,11 @@ pub fn check(values: [F64], weights: [F64], limits: Limits) fails Problem {
 // Returns the value that has all of the weight, if there is one.
 pub fn only_value(values: [F64], weights: [F64]) -> F64? {
   require values.size == weights.size
+
+  claim if result is some(only) { has_all_weight(only, values, weights) }
+  claim if result is none and weights.any(weight => weight > 0.0) {
+    every only: F64 { not has_all_weight(only, values, weights) }
+  }
 
   first = values[try weights.find_where(weight => weight > 0.0)]
   for index, value in values {
