@@ -22,7 +22,7 @@ pub type Curve {
   pub readonly lower: F64,
   pub readonly upper: F64,
   mixture: Mixture,
-}
+} where lower <= upper
 
 pub type Share = F64 where 0.0 <= it <= 1.0
 
@@ -102,9 +102,15 @@ pub fn Curve.points(self) -> List<Point> {
 // Returns the peaks from left to right, including any at a limit. A flat top counts once. To count
 // only the peaks that stand out, pass a prominence such as 0.05.
 pub fn Curve.modes(self, min_prominence: Share = 0.0) -> List<Mode> {
+  claim every mode in result { not (mode.x < @lower or mode.x > @upper) }
+
   var row = List<Hill>(), xs = List<F64>()
   for island in @mixture.islands {
+    invariant every x in xs { not (x < @lower or x > @upper) }
+
     for hill in hills.find(island) {
+      invariant every x in xs { not (x < @lower or x > @upper) }
+
       row.push(hill)
       xs.push(@value_at(island, hill.peak.position))
     }
@@ -125,6 +131,7 @@ pub fn Curve.modes(self, min_prominence: Share = 0.0) -> List<Mode> {
 // disjoint. If the curve is flat at the threshold, several regions tie, and this is one of them.
 pub fn Curve.highest_density_region(self, probability: Share) -> Region {
   claim intervals.are_sorted_and_disjoint(result.intervals)
+  claim intervals.lie_within(result.intervals, @lower, @upper)
 
   part = densest.part(@mixture, probability)
   var pieces = List<Interval>()
@@ -140,6 +147,8 @@ pub fn Curve.highest_density_region(self, probability: Share) -> Region {
 // Converts a range of positions to values. It rounds outward, so that no probability is lost where
 // the floats are coarse beside the bandwidth.
 fn Curve.enclosing(self, island: Island, from: F64, to: F64) -> Interval {
+  claim @lower <= result.low and result.high <= @upper
+
   var low = @value_at(island, from), high = @value_at(island, to)
   if island.position_of(low) > from { low = low.nextafter(@lower) }
   if island.position_of(high) < to { high = high.nextafter(@upper) }
@@ -148,6 +157,8 @@ fn Curve.enclosing(self, island: Island, from: F64, to: F64) -> Interval {
 
 // Converts a position back to a value. Rounding never moves it off a limit, or past one.
 fn Curve.value_at(self, island: Island, position: F64) -> F64 {
+  claim not (result < @lower or result > @upper)
+
   if position <= island.position_of(@lower) { return @lower }
   if position >= island.position_of(@upper) { return @upper }
 
