@@ -5,6 +5,7 @@ pub module
 import ./src/bandwidth
 import ./src/curve
 import ./src/intervals
+import ./src/mixture { ScaleOutOfRange }
 import ./src/problem
 import ./src/sample { Limits, Sample }
 
@@ -57,8 +58,10 @@ pub fn estimate(values: [F64], options: Options = Options {}) -> Estimate fails 
     }
   }
 
-  // A sample with one distinct value is never refused for its lack of spread.
-  claim if is_valid and options.bandwidth is not :fixed(_) {
+  // Sound input is only ever refused for its scale, and a point mass not even for that.
+  spec is_sound = is_valid and has_usable_bandwidth(options)
+  claim if is_sound and (options.observations else 2) >= 2 { succeeds or fails :scale_out_of_range }
+  claim if is_sound {
     every only: F64 {
       if sample.has_all_weight(only, values, masses) { succeeds }
     }
@@ -74,6 +77,12 @@ pub fn estimate(values: [F64], options: Options = Options {}) -> Estimate fails 
   if sample.only_value(values, weights) is some(value) { return :point_mass(value) }
   if options.observations is some(count) and count < 2 { fail :too_few_observations }
 
+  :smooth(fit(values, weights, limits, options) catch ScaleOutOfRange(_) {
+    fail :scale_out_of_range
+  })
+}
+
+fn fit(values: [F64], weights: [F64], limits: Limits, options: Options) -> Curve {
   sorted = Sample(values, weights)
   size = options.observations.map(count => F64(count)) else bandwidth.effective_size(weights)
   chosen = match options.bandwidth {
@@ -82,5 +91,9 @@ pub fn estimate(values: [F64], options: Options = Options {}) -> Estimate fails 
     :fixed(width) => width
   }
 
-  :smooth(curve.new(sorted, limits, chosen))
+  curve.new(sorted, limits, chosen)
+}
+
+spec fn has_usable_bandwidth(options: Options) -> Bool {
+  if options.bandwidth is :fixed(width) { 0.0 < width < F64.infinity() } else { true }
 }

@@ -2,8 +2,7 @@
 // and no limits, each rule follows R's formula.
 import math { pi }
 import ./cell { Order }
-import ./mixture { Mixture }
-import ./problem { Problem }
+import ./mixture { Mixture, ScaleOutOfRange }
 import ./roots
 import ./sample { Limits, Sample }
 
@@ -30,7 +29,7 @@ pub fn silverman(sample: Sample, size: F64) -> F64 {
 // how sharply the true density bends. That's estimated from a pilot curve, whose own best bandwidth
 // depends on the answer. Pilot curves are reflected, so that a cliff at a limit isn't taken for a
 // sharp bend.
-pub fn sheather_jones(sample: Sample, limits: Limits, size: F64) -> F64 fails Problem {
+pub fn sheather_jones(sample: Sample, limits: Limits, size: F64) -> F64 fails ScaleOutOfRange {
   scale = spread(sample, size, 1.349)
   pilots = Pilots { sample, limits, size, scale }
 
@@ -56,7 +55,7 @@ type Pilots { sample: read Sample, limits: Limits, size: F64, scale: F64 }
 // Estimates the integral of the square of one of the density's derivatives. The textbook sums a
 // kernel of this width over all pairs of values. That equals the integral for a curve whose bumps
 // have half the variance, which takes linear time.
-fn Pilots.roughness(self, width: F64, order: Order) -> F64 fails Problem {
+fn Pilots.roughness(self, width: F64, order: Order) -> F64 fails ScaleOutOfRange {
   narrower = width / F64.sqrt(2.0)
   integral = Mixture(@sample, @limits, narrower * @scale).roughness(order)
   if integral < flat_roughness { return 0.0 }
@@ -67,8 +66,8 @@ fn Pilots.roughness(self, width: F64, order: Order) -> F64 fails Problem {
 // Returns a width that `improve` leaves as it is, or none if it finds none up to `widest`. Rounded
 // data has a second such width, which puts a spike on each value, so this searches outward from a
 // guess. A width that's small enough is always improved to a larger one.
-fn fixed_point(guess: F64, widest: F64, improve: fn(F64) -> F64 fails Problem) -> F64?
-    fails Problem {
+fn fixed_point(guess: F64, widest: F64, improve: fn(F64) -> F64 fails ScaleOutOfRange) -> F64?
+    fails ScaleOutOfRange {
   var narrow = guess, wide = guess
   while improve(narrow) < narrow { (narrow, wide) = (narrow / 2.0, narrow) }
   while wide == narrow or improve(wide) >= wide {

@@ -4,8 +4,7 @@ import ./grid
 import ./hills { Hill }
 import ./intervals { Interval }
 import ./island { Island }
-import ./mixture { Mixture }
-import ./problem { Problem }
+import ./mixture { Mixture, ScaleOutOfRange }
 import ./prominence
 import ./sample { Limits, Sample }
 
@@ -36,7 +35,7 @@ pub data Region { intervals: List<Interval>, threshold: F64 }
 pub data Point { x: F64, density: F64 }
 
 // This isn't a method, since the package's users can call those.
-pub fn new(sample: Sample, limits: Limits, bandwidth: F64) -> Curve fails Problem {
+pub fn new(sample: Sample, limits: Limits, bandwidth: F64) -> Curve fails ScaleOutOfRange {
   claim if succeeds {
     identical(result.lower, limits.lower) and identical(result.upper, limits.upper)
   }

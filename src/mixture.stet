@@ -1,7 +1,6 @@
 // The sum of all of a sample's bumps, at one bandwidth, reflected at the limits.
 import ./cell { Order, reach }
 import ./island { Island }
-import ./problem { Problem }
 import ./sample { Limits, Sample }
 
 // Between two limits, a bump this many times wider than their distance is flat to within 1e-18.
@@ -16,12 +15,15 @@ pub type Mixture {
   weight_before: List<F64>,
 }
 
-pub fn Mixture.new(sample: Sample, limits: Limits, bandwidth: F64) -> Mixture fails Problem {
+pub data ScaleOutOfRange {}
+
+pub fn Mixture.new(sample: Sample, limits: Limits, bandwidth: F64) -> Mixture
+    fails ScaleOutOfRange {
   unit = min(bandwidth, flat_width * (limits.upper - limits.lower))
 
   // Past these, the density or the distance between two points of the curve would be infinite.
   extent = (sample.highest() + reach * unit) - (sample.lowest() - reach * unit)
-  if not (unit >= F64.smallest_normal() and extent.is_finite()) { fail :scale_out_of_range }
+  if not (unit >= F64.smallest_normal() and extent.is_finite()) { fail ScaleOutOfRange {} }
 
   islands = island.split(sample.observations, limits, unit)
   var weight_before: List<F64> = [0.0]
