@@ -19,3 +19,22 @@
 6. If my sample has only one distinct value, I get a point mass and no bandwidth. Otherwise I never
    do.
 7. Bad input is refused with a reason, and never turns into a curve.
+
+## Other rules that a user would notice
+- A bump is taken as zero from about 9 bandwidths out, so the density is exactly zero far from every
+  value, and the region for a probability of 1 is finite. The region for 0 has no intervals.
+- A value whose weight is zero doesn't count as distinct, but still has to be finite and within the
+  limits.
+- One distinct value gives a point mass even if a fixed bandwidth was asked for.
+- By default, weights count as Kish's effective number of observations, and never as fewer than 2.
+  With two distinct values, an `observations` under 2 is refused.
+- If the quartiles are equal, both bandwidth rules go by the standard deviation alone.
+- Sheather-Jones allows for the limits, and Silverman's rule ignores them. If a sample is so even
+  between two limits that the Sheather-Jones equation has no solution, the bandwidth is its range.
+- A peak at a limit is a mode. A flat top is one mode, in its middle, or at the limit if it meets
+  just one. A peak whose prominence is under 1e-10 isn't a mode.
+- Of two equally high peaks, the left one gets the full prominence.
+- A region's ends are rounded outward. So where the floats are coarse beside the bandwidth, it can
+  hold more than was asked for, but not less.
+- The cumulative probability can step back by a rounding error between two very close arguments.
+- `density` and `cumulative` of NaN are NaN.
