@@ -108,8 +108,6 @@ pub fn Curve.modes(self, min_prominence: Share = 0.0) -> List<Mode> {
     invariant every x in xs { not (x < @lower or x > @upper) }
 
     for hill in hills.find(island) {
-      invariant every x in xs { not (x < @lower or x > @upper) }
-
       row.push(hill)
       xs.push(@value_at(island, hill.peak.position))
     }

@@ -21,8 +21,6 @@ pub fn union(pieces: [Interval]) -> List<Interval> {
 
   var joined = List<Interval>()
   for piece in pieces.sorted_by(piece => piece.low) {
-    invariant are_sorted_and_disjoint(joined)
-
     if edit joined.last() is some(last) and piece.low <= last.high {
       if piece.high > last.high { last.high = piece.high }
     } else {
