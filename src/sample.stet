@@ -8,7 +8,7 @@ pub data Observation { value: F64, weight: F64 }
 
 // The observations have distinct values, in ascending order. Weights are in units of the largest
 // that the caller gave, so their sums can't overflow, and are exact when the weights are equal.
-pub data Sample { observations: List<Observation>, total_weight: F64 }
+pub data Sample { observations: List<Observation>, total_weight: F64 } where observations.size > 0
 
 pub spec fn is_valid(values: [F64], weights: [F64], lower: F64, upper: F64) -> Bool {
   weights.size == values.size
