@@ -1,7 +1,7 @@
-import kde { Options }
-import math { pi }
+import kde { Bandwidth, Options }
 import random
-import ./plain { curve_of, grid, random_case }
+import ./plain { Plain, curve_of, grid, random_case }
+import ./textbook
 
 // The yearly rainfall of 70 US cities in inches, which R has as `precip`.
 const rainfall: List<F64> = [
@@ -38,6 +38,15 @@ test "Silverman's rule matches its textbook formula" (seed: Int) {
   expect width_of(values).is_near(expected, 1e-12)
 }
 
+test "Silverman's rule takes weights and observations, and ignores the limits" (seed: Int) {
+  model = random_case(seed)
+  observations = each(none, some(2), some(500))
+  options = Options { weights: model.weights, lower: model.lower, upper: model.upper, observations }
+  size = textbook.size_of(model.weights, observations)
+  expected = 0.9 * textbook.spread(model, size, 1.34) * size.pow(-0.2)
+  expect (width_of(model.values, options) / expected).is_near(1.0, 1e-9)
+}
+
 test "counts with their total give the bandwidth of the sample that they stand for" {
   options = Options { weights: [3.0, 1.0, 2.0, 1.0], observations: 7 }
   expanded = width_of([1.0, 1.0, 1.0, 2.0, 4.0, 4.0, 50.0])
@@ -52,6 +61,18 @@ test "uneven weights count as fewer observations" {
   weights: List<F64> = [3.0, 1.0, 1.0, 1.0]  // Kish's formula gives 36 / 12.
   expected = width_of(values, Options { weights, observations: 3 })
   expect width_of(values, Options { weights }).is_near(expected, 1e-12)
+}
+
+test "however uneven the weights are, they count as two observations" {
+  // By Kish's formula, these are worth from 1 to 1.9.
+  light = each(1e-12, 0.01, 0.1, 0.22)
+  options = Options {
+    weights: [light, 1.0, light],
+    bandwidth: each(Bandwidth.silverman, :sheather_jones),
+  }
+
+  values: List<F64> = [1.0, 2.0, 4.0]
+  expect width_of(values, options) == width_of(values, Options { ..options, observations: 2 })
 }
 
 test "the bandwidth follows the values' scale, and ignores the weights' scale" (seed: Int) {
@@ -91,34 +112,50 @@ const sheather_jones = Options { bandwidth: :sheather_jones }
 // R's bw.SJ(precip) is 3.93. It bins the values and solves loosely, so only the first digits agree.
 expect width_of(rainfall, sheather_jones).is_near(3.93, 0.02)
 
-// Sums the fourth or sixth derivative of a bump over all pairs, as Sheather and Jones's paper does.
-fn pair_sum(values: [F64], is_reflected: Bool, width: F64, order: Int) -> F64 {
-  partners = if is_reflected { values.flat_map(x => [x, -x]) } else { copy values }
-  sum = values.sum(a => partners.sum(b => {
-    s = ((a - b) / width).powi(2)
-    polynomial = if order == 4 {
-      s * s - 6.0 * s + 3.0
-    } else {
-      s * s * s - 15.0 * s * s + 45.0 * s - 15.0
-    }
+// Between two limits the equation may have no solution, and then the bandwidth is the range.
+fn expect_solution(model: Plain, size: F64, scale: F64) {
+  if model.lower.is_finite() and model.upper.is_finite() {
+    if model.bandwidth == textbook.range_of(model) { return }
+  }
 
-    polynomial * (-s / 2.0).exp() / (2.0 * pi).sqrt()
-  }))
-
-  sum / F64(values.size * (values.size - 1)) / width.powi(order + 1)
+  expect (model.bandwidth / textbook.sheather_jones_step(model, size, scale)).is_near(1.0, 1e-7)
 }
 
 test "the Sheather-Jones bandwidth solves the paper's equation" (seed: Int) {
   values = random_case(seed).values
-  lower = each(-F64.infinity(), 0.0)
-  width = width_of(values, Options { ..sheather_jones, lower })
-  size = F64(values.size)
-  scale = plain_spread(values, 1.349)
-  fourth = pair_sum(values, lower == 0.0, 1.24 * scale * size.pow(-1.0 / 7.0), 4)
-  sixth = pair_sum(values, lower == 0.0, 1.23 * scale * size.pow(-1.0 / 9.0), 6)
-  pilot = 1.357 * (-fourth / sixth).pow(1.0 / 7.0) * width.pow(5.0 / 7.0)
-  solved = (1.0 / (2.0 * pi.sqrt() * size * pair_sum(values, lower == 0.0, pilot, 4))).pow(0.2)
-  expect (width / solved).is_near(1.0, 1e-7)
+  (lower, upper) = (each(-F64.infinity(), 0.0), each(F64.infinity(), 10.0))
+  width = width_of(values, Options { ..sheather_jones, lower, upper })
+  model = Plain { values, weights: values.map(_ => 1.0), bandwidth: width, lower, upper }
+  expect_solution(model, F64(values.size), plain_spread(values, 1.349))
+}
+
+test "Sheather-Jones solves that equation with weights and observations too" (seed: Int) {
+  model = random_case(seed)
+  observations = each(none, some(2), some(500))
+  width = width_of(model.values, Options {
+    ..sheather_jones,
+    weights: model.weights,
+    lower: model.lower,
+    upper: model.upper,
+    observations,
+  })
+
+  size = textbook.size_of(model.weights, observations)
+  expect_solution(Plain { ..model, bandwidth: width }, size, textbook.spread(model, size, 1.349))
+}
+
+test "turning a sample and its limits around changes neither rule's bandwidth" (seed: Int) {
+  model = random_case(seed)
+  options = Options {
+    weights: model.weights,
+    lower: model.lower,
+    upper: model.upper,
+    bandwidth: each(Bandwidth.silverman, :sheather_jones),
+  }
+
+  turned = Options { ..options, lower: -model.upper, upper: -model.lower }
+  width = width_of(model.values.map(value => -value), turned)
+  expect (width / width_of(model.values, options)).is_near(1.0, 1e-6)
 }
 
 test "Sheather-Jones takes weights, limits and any scale" (seed: Int) {
@@ -153,6 +190,8 @@ test "Sheather-Jones doesn't take a limit for a sharp bend" {
   // These are the quantiles of the right half of a bell, the logistic one.
   values = grid(0.0005, 0.9995, 999).map(share => share.atanh())
   expect width_of(values, Options { ..sheather_jones, lower: 0.0 })
+    > 2.0 * width_of(values, sheather_jones)
+  expect width_of(values.map(value => -value), Options { ..sheather_jones, upper: 0.0 })
     > 2.0 * width_of(values, sheather_jones)
 
   even = curve_of(grid(0.005, 0.995, 99), Options { ..sheather_jones, lower: 0.0, upper: 1.0 })

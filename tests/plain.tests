@@ -28,7 +28,7 @@ pub fn Plain.cumulative(self, x: F64) -> F64 {
   )
 }
 
-fn Plain.mean_over_bumps(self, of_bump: fn(F64) -> F64) -> F64 {
+pub fn Plain.mean_over_bumps(self, of_bump: fn(F64) -> F64) -> F64 {
   var sum = 0.0
   for index, value in @values {
     for center in @images(value) { sum += @weights[index] * of_bump(center) }

@@ -1,0 +1,77 @@
+// The bandwidth rules' formulas for a weighted sample, worked out slowly and directly. They share
+// no code with the package.
+import math { pi }
+import ./plain { Plain }
+
+// The number of observations is the caller's, or else Kish's, but at least 2.
+pub fn size_of(weights: [F64], observations: Int?) -> F64 {
+  if observations is some(count) { return F64(count) }
+
+  max(weights.sum().powi(2) / weights.sum(weight => weight * weight), 2.0)
+}
+
+// Returns the distance between the outermost values that have weight.
+pub fn range_of(model: Plain) -> F64 {
+  var lowest = F64.infinity(), highest = -F64.infinity()
+  for index, value in model.values {
+    if model.weights[index] > 0.0 {
+      (lowest, highest) = (min(lowest, value), max(highest, value))
+    }
+  }
+
+  highest - lowest
+}
+
+pub fn spread(model: Plain, size: F64, normal_range: F64) -> F64 {
+  mean = mean_of(model, x => x)
+  deviation = (mean_of(model, x => (x - mean).powi(2)) * size / (size - 1.0)).sqrt()
+  range = quantile(model, size, 0.75) - quantile(model, size, 0.25)
+  if range < 1e-12 { deviation } else { min(deviation, range / normal_range) }
+}
+
+// Lays the sorted values along a line of length `size`, each as long as its share of the weight,
+// and averages a stretch of length 1. With equal weights, that's the usual interpolated quantile.
+fn quantile(model: Plain, size: F64, probability: F64) -> F64 {
+  from = (size - 1.0) * probability
+  var start = 0.0, mean = 0.0
+  for index in List.filled_by(model.values.size, i => i).sorted_by(i => model.values[i]) {
+    end = start + size * model.weights[index] / model.weights.sum()
+    mean += model.values[index] * max(min(end, from + 1.0) - max(start, from), 0.0)
+    start = end
+  }
+
+  mean
+}
+
+// Returns the right side of Sheather and Jones's equation for the model's bandwidth, which solves
+// the equation if it comes back unchanged. `scale` is the sample's spread.
+pub fn sheather_jones_step(model: Plain, size: F64, scale: F64) -> F64 {
+  fourth = pair_sum(model, size, 1.24 * scale * size.pow(-1.0 / 7.0), 4)
+  sixth = pair_sum(model, size, 1.23 * scale * size.pow(-1.0 / 9.0), 6)
+  pilot = 1.357 * (-fourth / sixth).pow(1.0 / 7.0) * model.bandwidth.pow(5.0 / 7.0)
+  (1.0 / (2.0 * pi.sqrt() * size * pair_sum(model, size, pilot, 4))).pow(0.2)
+}
+
+// Sums the fourth or sixth derivative of a bump over all pairs, as their paper does. The second of
+// a pair can also be a reflection.
+fn pair_sum(model: Plain, size: F64, width: F64, order: Int) -> F64 {
+  partners = Plain { ..model, bandwidth: width }
+  mean = mean_of(model, a => partners.mean_over_bumps(b => {
+    s = ((a - b) / width).powi(2)
+    polynomial = if order == 4 {
+      s * s - 6.0 * s + 3.0
+    } else {
+      s * s * s - 15.0 * s * s + 45.0 * s - 15.0
+    }
+
+    polynomial * (-s / 2.0).exp() / (2.0 * pi).sqrt()
+  }))
+
+  mean * size / (size - 1.0) / width.powi(order + 1)
+}
+
+fn mean_of(model: Plain, of_value: fn(F64) -> F64) -> F64 {
+  var sum = 0.0
+  for index, value in model.values { sum += model.weights[index] * of_value(value) }
+  sum / model.weights.sum()
+}
