@@ -29,8 +29,10 @@
 - By default, weights count as Kish's effective number of observations, and never as fewer than 2.
   With two distinct values, an `observations` under 2 is refused.
 - If the quartiles are equal, both bandwidth rules go by the standard deviation alone.
-- Sheather-Jones allows for the limits, and Silverman's rule ignores them. If a sample is so even
-  between two limits that the Sheather-Jones equation has no solution, the bandwidth is its range.
+- Sheather-Jones allows for the limits, and Silverman's rule ignores them.
+- The Sheather-Jones equation can have several solutions, and the search goes outward from about
+  Silverman's width. If a sample is so even between two limits that there's no solution from there
+  up to its range, the bandwidth is that range. Two solutions within 1% of each other can be missed.
 - A peak at a limit is a mode. A flat top is one mode, in its middle, or at the limit if it meets
   just one. A peak whose prominence is under 1e-10 isn't a mode.
 - Of two equally high peaks, the left one gets the full prominence.

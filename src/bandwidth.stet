@@ -9,6 +9,9 @@ import ./sample { Limits, Sample }
 // A mixture whose roughness is under this is flat, apart from rounding noise.
 const flat_roughness = 1e-20
 
+// Two solutions of the Sheather-Jones equation can be missed if their ratio is under this.
+const least_growth = 1.01
+
 // Returns how many independent observations the weights are worth, by Kish's formula. That's the
 // number of values when the weights are equal.
 pub fn effective_size(weights: [F64]) -> F64 {
@@ -71,12 +74,34 @@ fn fixed_point(guess: F64, widest: F64, improve: fn(F64) -> F64 fails ScaleOutOf
   var narrow = guess, wide = guess
   while improve(narrow) < narrow { (narrow, wide) = (narrow / 2.0, narrow) }
   while wide == narrow or improve(wide) >= wide {
-    if wide >= widest { return none }
+    if wide >= widest {
+      // Doubling is quick, but it can step over two such widths at once.
+      (narrow, wide) = try creep_up(guess, widest, improve)
+      break
+    }
+
     (narrow, wide) = (wide, 2.0 * wide)
   }
 
   (width, _) = roots.narrow(wide, narrow, 1e-8 * narrow, width => improve(width) - width)
   width
+}
+
+// Returns the first step on the way up from a guess that ends at a width which `improve` makes
+// smaller. A wider pilot curve is smoother, so `improve` never falls as its argument grows, and
+// there's no fixed point between a width and its improvement.
+fn creep_up(guess: F64, widest: F64, improve: fn(F64) -> F64 fails ScaleOutOfRange) -> (F64, F64)?
+    fails ScaleOutOfRange {
+  var narrow = guess, improved = improve(guess)
+  while improved < widest and narrow < widest {
+    wide = max(improved, least_growth * narrow)
+    improved = improve(wide)
+    if improved < wide { return (narrow, wide) }
+
+    narrow = wide
+  }
+
+  none
 }
 
 // Estimates the standard deviation in a way that outliers can't inflate. `normal_range` is the

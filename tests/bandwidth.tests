@@ -114,11 +114,16 @@ expect width_of(rainfall, sheather_jones).is_near(3.93, 0.02)
 
 // Between two limits the equation may have no solution, and then the bandwidth is the range.
 fn expect_solution(model: Plain, size: F64, scale: F64) {
-  if model.lower.is_finite() and model.upper.is_finite() {
-    if model.bandwidth == textbook.range_of(model) { return }
+  if model.bandwidth != textbook.range_of(model) {
+    expect (model.bandwidth / textbook.sheather_jones_step(model, size, scale)).is_near(1.0, 1e-7)
+    return
   }
 
-  expect (model.bandwidth / textbook.sheather_jones_step(model, size, scale)).is_near(1.0, 1e-7)
+  expect model.lower.is_finite() and model.upper.is_finite()
+  for width in grid(scale * size.pow(-0.2), model.bandwidth, 40) {
+    expect textbook.sheather_jones_step(Plain { ..model, bandwidth: width }, size, scale)
+      > 0.99 * width
+  }
 }
 
 test "the Sheather-Jones bandwidth solves the paper's equation" (seed: Int) {
@@ -141,6 +146,18 @@ test "Sheather-Jones solves that equation with weights and observations too" (se
   })
 
   size = textbook.size_of(model.weights, observations)
+  expect_solution(Plain { ..model, bandwidth: width }, size, textbook.spread(model, size, 1.349))
+}
+
+test "Sheather-Jones gives up on an even sample only if no solution is above its first guess" {
+  // The first has none. Each of the others has two that a search by doubling steps over.
+  (seed, has_solution) = each((183, false), (233, true), (383, true), (792, true))
+  model = Plain { ..random_case(seed), lower: 0.0, upper: 10.0 }
+  options = Options { ..sheather_jones, weights: model.weights, lower: 0.0, upper: 10.0 }
+  width = width_of(model.values, options)
+  expect (width != textbook.range_of(model)) == has_solution
+
+  size = textbook.size_of(model.weights, none)
   expect_solution(Plain { ..model, bandwidth: width }, size, textbook.spread(model, size, 1.349))
 }
 
