@@ -38,5 +38,7 @@
 - Of two equally high peaks, the left one gets the full prominence.
 - A region's ends are rounded outward. So where the floats are coarse beside the bandwidth, it can
   hold more than was asked for, but not less.
+- Every end of a region and every point of a chart is finite. So a sample that has the largest
+  float, or its negative, is refused for its scale unless there's a limit on that side.
 - The cumulative probability can step back by a rounding error between two very close arguments.
 - `density` and `cumulative` of NaN are NaN.

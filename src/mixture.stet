@@ -26,10 +26,19 @@ pub fn Mixture.new(sample: Sample, limits: Limits, bandwidth: F64) -> Mixture
   if not (unit >= F64.smallest_normal() and extent.is_finite()) { fail ScaleOutOfRange {} }
 
   islands = island.split(sample.observations, limits, unit)
+  if not has_finite_ends(islands, limits) { fail ScaleOutOfRange {} }
+
   var weight_before: List<F64> = [0.0]
   for index, part in islands { weight_before.push(weight_before[index] + part.weight()) }
 
   Mixture { unit, islands, weight_before }
+}
+
+// The ends of a region or a chart are rounded outward, so each needs a limit or a float beyond it.
+fn has_finite_ends(islands: [Island], limits: Limits) -> Bool {
+  (first, last) = (islands[0], islands[islands.size - 1])
+  first.value_at(first.start).nextafter(limits.lower).is_finite()
+    and last.value_at(last.end).nextafter(limits.upper).is_finite()
 }
 
 pub fn Mixture.total_weight(self) -> F64 { @weight_before[@islands.size] }

@@ -1,10 +1,11 @@
 // Checks the rules on input from the ends of the floats' range, where a plain sum is no guide.
 import kde { Bandwidth, Curve, Options }
 import random
+import ./plain { curve_of }
 
 const awkward: List<F64> = [
   0.0, 5e-324, 1e-310, 3e-308, 1e-300, 1e-17, 0.3, 0.30000000000000004, 1.0, 1.0000000000000002,
-  2.0, 1e15, 1000000000000000.125, 1e16, 1e300, 1e307, 1.7e308,
+  2.0, 1e15, 1000000000000000.125, 1e16, 1e300, 1e307, 1.7e308, 1.7976931348623157e308,
 ]
 
 fn expect_rules(curve: Curve, values: [F64], probability: F64) {
@@ -12,7 +13,7 @@ fn expect_rules(curve: Curve, values: [F64], probability: F64) {
 
   var below = 0.0
   for x in (values + curve.points().map(point => point.x)).sorted() {
-    expect curve.lower <= x <= curve.upper
+    expect curve.lower <= x <= curve.upper and x.is_finite()
     expect curve.density(x) >= 0.0 and curve.density(x).is_finite()
     expect below - 1e-13 <= curve.cumulative(x) <= 1.0
     below = curve.cumulative(x)
@@ -60,4 +61,14 @@ test "awkward values, weights, limits and bandwidths keep the rules" (seed: Int)
 test "any floats at all are refused, or keep the rules" (values: List<F64>, options: Options) {
   estimate = kde.estimate(values, options) catch _ { return }
   if estimate is :smooth(curve) { expect_rules(curve, values, 0.9) }
+}
+
+test "a bump on the last float needs a limit, or its region and its chart would reach infinity" {
+  last = each(F64.max_value(), -F64.max_value())
+  options = Options { bandwidth: :fixed(1.0) }
+  expect kde.estimate([0.0, last], options) fails :scale_out_of_range
+
+  limited = Options { ..options, lower: -last.abs(), upper: last.abs() }
+  expect_rules(curve_of([0.0, last], limited), [0.0, last], 0.9)
+  expect_rules(curve_of([0.0, last.nextafter(0.0)], options), [0.0, last], 0.9)
 }
