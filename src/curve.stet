@@ -4,7 +4,7 @@ import ./grid
 import ./hills { Hill }
 import ./intervals { Interval }
 import ./island { Island }
-import ./mixture { Mixture, ScaleOutOfRange }
+import ./mixture { Mixture, ScaleOutOfRange, is_density }
 import ./prominence
 import ./sample { Limits, Sample }
 
@@ -50,32 +50,38 @@ pub fn new(sample: Sample, limits: Limits, bandwidth: F64) -> Curve fails ScaleO
 
 // Returns the probability per unit of x. A NaN gives NaN.
 pub fn Curve.density(self, x: F64) -> F64 {
-  claim not (result < 0.0)
+  claim if x.is_nan() { result.is_nan() } else { is_density(result) }
   claim if x < @lower or x > @upper { result == 0.0 }
 
   if x.is_nan() { return x }
   if x < @lower or x > @upper { return 0.0 }
 
-  // Rounding can leave a sum just under zero where the weights are close to underflow.
-  max(@mixture.density(x), 0.0)
+  @mixture.density(x)
 }
 
 // Returns the probability of a value that's at most x. A NaN gives NaN.
 pub fn Curve.cumulative(self, x: F64) -> F64 {
-  claim not (result < 0.0 or result > 1.0)
+  claim if x.is_nan() { result.is_nan() } else { 0.0 <= result <= 1.0 }
   claim if x <= @lower { result == 0.0 } else if x >= @upper { result == 1.0 }
 
   if x.is_nan() { return x }
   if x <= @lower { return 0.0 }
   if x >= @upper { return 1.0 }
 
+  probability = @mixture.cumulative(x)
+  if probability.is_nan() { panic("a mixture has weight") }
+
   // Rounding can leave a sum just outside the range of a probability.
-  @mixture.cumulative(x).clamp(0.0, 1.0)
+  probability.clamp(0.0, 1.0)
 }
 
 // Returns points to join with lines, from left to right. They skip the gaps in the sample, so
 // unlike an even grid, they can't step over a peak when an outlier stretches the axis.
 pub fn Curve.points(self) -> List<Point> {
+  claim every point in result { @lower <= point.x <= @upper and is_density(point.density) }
+  claim every point in result { point.density == @density(point.x) }
+  claim every i in 1..result.size { result[i - 1].x < result[i].x }
+
   var points = List<Point>()
   for index, island in @mixture.islands {
     (first, last) = island.uneven_part()
@@ -101,11 +107,11 @@ pub fn Curve.points(self) -> List<Point> {
 // Returns the peaks from left to right, including any at a limit. A flat top counts once. To count
 // only the peaks that stand out, pass a prominence such as 0.05.
 pub fn Curve.modes(self, min_prominence: Share = 0.0) -> List<Mode> {
-  claim every mode in result { not (mode.x < @lower or mode.x > @upper) }
+  claim every mode in result { @lower <= mode.x <= @upper and is_density(mode.density) }
 
   var row = List<Hill>(), xs = List<F64>()
   for island in @mixture.islands {
-    invariant every x in xs { not (x < @lower or x > @upper) }
+    invariant every x in xs { @lower <= x <= @upper }
 
     for hill in hills.find(island) {
       row.push(hill)
@@ -129,6 +135,7 @@ pub fn Curve.modes(self, min_prominence: Share = 0.0) -> List<Mode> {
 pub fn Curve.highest_density_region(self, probability: Share) -> Region {
   claim intervals.are_sorted_and_disjoint(result.intervals)
   claim intervals.lie_within(result.intervals, @lower, @upper)
+  claim is_density(result.threshold)
 
   part = densest.part(@mixture, probability)
   var pieces = List<Interval>()
@@ -154,10 +161,13 @@ fn Curve.enclosing(self, island: Island, from: F64, to: F64) -> Interval {
 
 // Converts a position back to a value. Rounding never moves it off a limit, or past one.
 fn Curve.value_at(self, island: Island, position: F64) -> F64 {
-  claim not (result < @lower or result > @upper)
+  claim @lower <= result <= @upper
 
   if position <= island.position_of(@lower) { return @lower }
   if position >= island.position_of(@upper) { return @upper }
 
-  island.value_at(position).clamp(@lower, @upper)
+  value = island.value_at(position)
+  if value.is_nan() { panic("a position is a number") }
+
+  value.clamp(@lower, @upper)
 }

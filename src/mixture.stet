@@ -17,6 +17,9 @@ pub type Mixture {
 
 pub data ScaleOutOfRange {}
 
+// A NaN isn't a density.
+pub spec fn is_density(density: F64) -> Bool { 0.0 <= density < F64.infinity() }
+
 pub fn Mixture.new(sample: Sample, limits: Limits, bandwidth: F64) -> Mixture
     fails ScaleOutOfRange {
   unit = min(bandwidth, flat_width * (limits.upper - limits.lower))
@@ -43,7 +46,16 @@ fn has_finite_ends(islands: [Island], limits: Limits) -> Bool {
 
 pub fn Mixture.total_weight(self) -> F64 { @weight_before[@islands.size] }
 
-pub fn Mixture.density_of(self, height: F64) -> F64 { height / @total_weight() / @unit }
+// Every density that a caller sees comes from here, or is zero.
+pub fn Mixture.density_of(self, height: F64) -> F64 {
+  claim is_density(result)
+
+  density = height / @total_weight() / @unit
+  if not density.is_finite() { panic("a mixture's scale keeps its density finite") }
+
+  // Rounding can leave a sum just under zero where the weights are close to underflow.
+  max(density, 0.0)
+}
 
 // This and `cumulative` take only values within the limits.
 pub fn Mixture.density(self, value: F64) -> F64 {
