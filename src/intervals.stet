@@ -11,6 +11,14 @@ pub spec fn lie_within(intervals: [Interval], lower: F64, upper: F64) -> Bool {
   every interval in intervals { lower <= interval.low and interval.high <= upper }
 }
 
+pub spec fn cover(intervals: [Interval], x: F64) -> Bool {
+  any interval in intervals { interval.low <= x <= interval.high }
+}
+
+pub spec fn contain(intervals: [Interval], piece: Interval) -> Bool {
+  any interval in intervals { interval.low <= piece.low and piece.high <= interval.high }
+}
+
 // Returns the same set of numbers as intervals that are sorted, and don't overlap or touch.
 pub fn union(pieces: [Interval]) -> List<Interval> {
   claim are_sorted_and_disjoint(result)
@@ -19,13 +27,48 @@ pub fn union(pieces: [Interval]) -> List<Interval> {
       and pieces.any(piece => piece.high == interval.high)
   }
 
+  // No piece is lost, and no gap between pieces is filled.
+  claim every piece in pieces { contain(result, piece) }
+  claim every interval in result {
+    every x: F64 {
+      if interval.low <= x <= interval.high { cover(pieces, x) }
+    }
+  }
+
+  sorted = pieces.sorted_by(piece => piece.low)
+  prove every j in 0..sorted.size {
+    every i in 0..j { sorted[i].low <= sorted[j].low }
+  }
+
   var joined = List<Interval>()
-  for piece in pieces.sorted_by(piece => piece.low) {
+  for index, piece in sorted {
+    invariant every i in 0..index { contain(joined, sorted[i]) }
+    invariant every interval in joined {
+      every i in index..sorted.size { interval.low <= sorted[i].low }
+    }
+
+    invariant every interval in joined {
+      every x: F64 {
+        if interval.low <= x <= interval.high { cover(pieces, x) }
+      }
+    }
+
+    spec before = joined
+    prove every x: F64 {
+      if piece.low <= x <= piece.high { cover(pieces, x) }
+    }
+
     if edit joined.last() is some(last) and piece.low <= last.high {
       if piece.high > last.high { last.high = piece.high }
     } else {
       joined.push(piece)
     }
+
+    prove every k in 0..before.size {
+      joined[k].low <= before[k].low and before[k].high <= joined[k].high
+    }
+
+    prove joined[joined.size - 1].low <= piece.low and piece.high <= joined[joined.size - 1].high
   }
 
   joined
