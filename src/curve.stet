@@ -1,5 +1,5 @@
 // A smooth density, and the questions that a caller can ask of it.
-import ./densest
+import ./densest { Stretch }
 import ./grid
 import ./hills { Hill }
 import ./intervals { Interval }
@@ -137,21 +137,49 @@ pub fn Curve.highest_density_region(self, probability: Share) -> Region {
   claim intervals.lie_within(result.intervals, @lower, @upper)
   claim is_density(result.threshold)
 
+  // The search isn't proved, so these two hold because its answer is checked.
+  claim result.intervals.is_empty() == (probability == 0.0)
+  claim @probability_in(result.intervals) >= probability - slack(result.intervals.size)
+
   part = densest.part(@mixture, probability)
-  var pieces = List<Interval>()
-  for stretch in part.stretches {
+  joined = @intervals_of(part.stretches)
+  is_enough = @probability_in(joined) >= probability - slack(joined.size)
+  if not is_enough or joined.is_empty() != (probability == 0.0) {
+    panic("the densest part holds the probability that was asked for")
+  }
+
+  Region { intervals: joined, threshold: @mixture.density_of(part.level) }
+}
+
+fn Curve.intervals_of(self, stretches: [Stretch]) -> List<Interval> {
+  claim intervals.are_sorted_and_disjoint(result) and intervals.lie_within(result, @lower, @upper)
+
+  // Nothing that the search found is lost on the way out.
+  claim every stretch in stretches {
     if stretch.from < stretch.to {
-      pieces.push(@enclosing(@mixture.islands[stretch.island], stretch.from, stretch.to))
+      @mixture.islands.get(stretch.island) is some(island)
+        and intervals.contain(result, @enclosing(island, stretch.from, stretch.to))
     }
   }
 
-  Region { intervals: intervals.union(pieces), threshold: @mixture.density_of(part.level) }
+  wide = stretches.filter(stretch => stretch.from < stretch.to)
+  intervals.union(
+    wide.map(stretch => @enclosing(@mixture.islands[stretch.island], stretch.from, stretch.to))
+  )
 }
+
+fn Curve.probability_in(self, disjoint: [Interval]) -> F64 {
+  disjoint.sum(interval => @cumulative(interval.high) - @cumulative(interval.low))
+}
+
+// How far a region may fall short of its probability. Adding that up rounds at each interval.
+fn slack(interval_count: Size) -> F64 { 1e-9 + 1e-15 * F64(interval_count) }
 
 // Converts a range of positions to values. It rounds outward, so that no probability is lost where
 // the floats are coarse beside the bandwidth.
 fn Curve.enclosing(self, island: Island, from: F64, to: F64) -> Interval {
-  claim @lower <= result.low and result.high <= @upper
+  claim @lower <= result.low <= @value_at(island, from)
+  claim @value_at(island, to) <= result.high <= @upper
 
   var low = @value_at(island, from), high = @value_at(island, to)
   if island.position_of(low) > from { low = low.nextafter(@lower) }

@@ -45,6 +45,25 @@ test "so does a flat shelf beside a peak" {
   expect probability_in(curve, region).is_near(0.6, 1e-9) and width_of(region).is_near(50.0, 1e-6)
 }
 
+test "the least probability gets a region at the highest peak, and zero gets none" (seed: Int) {
+  curve = random_case(seed).curve()
+  top = curve.modes(1.0)[0].density
+  nothing = curve.highest_density_region(0.0)
+  expect nothing.intervals.is_empty() and (nothing.threshold / top).is_near(1.0, 1e-9)
+
+  speck = curve.highest_density_region(each(5e-324, 1e-17, 1e-12))
+  expect not speck.intervals.is_empty() and probability_in(curve, speck) < 1e-9
+  expect speck.intervals.all(interval => (curve.density(interval.low) / top).is_near(1.0, 1e-9))
+}
+
+test "the region for a probability of 1 ends where the bumps do, even the lightest" {
+  curve = curve_of([0.0, 100.0], Options { ..unit_bumps, weights: [1.0, each(1.0, 1e-30)] })
+  region = curve.highest_density_region(1.0)
+  expect region.threshold == 0.0
+  expect region.intervals
+    == [Interval { low: -9.0, high: 9.0 }, Interval { low: 91.0, high: 109.0 }]
+}
+
 test "bumps that fall between floats are still enclosed" {
   next = F64.nextafter(1e300, F64.infinity())
   curve = curve_of([0.0, 1e300, next], unit_bumps)
