@@ -48,13 +48,29 @@ pub fn estimate(values: [F64], options: Options = Options {}) -> Estimate fails 
   spec masses = options.weights else values.map(_ => 1.0)
   spec is_valid = sample.is_valid(values, masses, options.lower, options.upper)
 
-  claim if succeeds { is_valid }
+  claim if succeeds { is_valid and has_usable_bandwidth(options) }
   claim if succeeds {
     match result {
       :point_mass(only) => sample.has_all_weight(only, values, masses)
       :smooth(made) => identical(made.lower, options.lower)
         and identical(made.upper, options.upper)
         and every only: F64 { not sample.has_all_weight(only, values, masses) }
+    }
+  }
+
+  claim if succeeds and result is :smooth(made) {
+    (options.observations else 2) >= 2
+      and made.bandwidth > 0.0
+      and if options.bandwidth is :fixed(width) { made.bandwidth == width } else { true }
+  }
+
+  // A refusal never blames input that's sound.
+  claim if fails problem {
+    match problem {
+      :bad_bandwidth => not has_usable_bandwidth(options)
+      :too_few_observations => options.observations is some(count) and count < 2
+      :scale_out_of_range => is_valid
+      else => sample.is_at_fault(problem, values, masses, options.lower, options.upper)
     }
   }
 

@@ -40,6 +40,8 @@ pub fn new(sample: Sample, limits: Limits, bandwidth: F64) -> Curve fails ScaleO
     identical(result.lower, limits.lower) and identical(result.upper, limits.upper)
   }
 
+  claim if succeeds { result.bandwidth == bandwidth and bandwidth > 0.0 }
+
   Curve {
     bandwidth,
     lower: limits.lower,

@@ -23,8 +23,30 @@ pub spec fn has_all_weight(only: F64, values: [F64], weights: [F64]) -> Bool {
   }
 }
 
+// Says whether a sample really has the problem, at the index that the problem names.
+pub spec fn is_at_fault(
+  problem: Problem,
+  values: [F64],
+  weights: [F64],
+  lower: F64,
+  upper: F64,
+) -> Bool {
+  match problem {
+    :empty => every weight in weights { weight == 0.0 }
+    :bad_limits => lower > upper or lower.is_nan() or upper.is_nan()
+    :wrong_weight_count => weights.size != values.size
+    :bad_value(i) => 0 <= i < values.size and not values[i].is_finite()
+    :outside_limits(i) => 0 <= i < values.size and (values[i] < lower or values[i] > upper)
+    :bad_weight(i) => 0 <= i < weights.size and (weights[i] < 0.0 or not weights[i].is_finite())
+    :bad_bandwidth | :too_few_observations | :scale_out_of_range => false
+  }
+}
+
 pub fn check(values: [F64], weights: [F64], limits: Limits) fails Problem {
   claim succeeds == is_valid(values, weights, limits.lower, limits.upper)
+  claim if fails problem {
+    is_at_fault(problem, values, weights, limits.lower, limits.upper)
+  }
 
   if not (limits.lower <= limits.upper) { fail :bad_limits }
   if weights.size != values.size { fail :wrong_weight_count }
