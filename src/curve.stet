@@ -80,6 +80,7 @@ pub fn Curve.cumulative(self, x: F64) -> F64 {
 // Returns points to join with lines, from left to right. They skip the gaps in the sample, so
 // unlike an even grid, they can't step over a peak when an outlier stretches the axis.
 pub fn Curve.points(self) -> List<Point> {
+  claim not result.is_empty()
   claim every point in result { @lower <= point.x <= @upper and is_density(point.density) }
   claim every point in result { point.density == @density(point.x) }
   claim every i in 1..result.size { result[i - 1].x < result[i].x }
@@ -111,6 +112,12 @@ pub fn Curve.points(self) -> List<Point> {
 pub fn Curve.modes(self, min_prominence: Share = 0.0) -> List<Mode> {
   claim every mode in result { @lower <= mode.x <= @upper and is_density(mode.density) }
 
+  // The highest peak is never left out, and no peak is less prominent than was asked for.
+  claim any mode in result { mode.prominence == 1.0 }
+  claim every mode in result {
+    mode.prominence >= min_prominence and mode.prominence >= 1e-10
+  }
+
   var row = List<Hill>(), xs = List<F64>()
   for island in @mixture.islands {
     invariant every x in xs { @lower <= x <= @upper }
@@ -123,12 +130,20 @@ pub fn Curve.modes(self, min_prominence: Share = 0.0) -> List<Mode> {
 
   prominences = prominence.of_each(row)
   highest = prominences.max() else panic("every island has a hill")
+  if not (0.0 < highest < F64.infinity()) { panic("a mixture has weight") }
+
   modes = List.filled_by(row.size, index => Mode {
     x: xs[index],
     density: @mixture.density_of(row[index].peak.height),
     prominence: prominences[index] / highest,
   })
 
+  prove highest / highest == 1.0
+  prove every i in 0..row.size {
+    if identical(prominences[i], highest) { modes[i].prominence == 1.0 }
+  }
+
+  prove any mode in modes { mode.prominence == 1.0 }
   modes.filter(mode => mode.prominence >= max(min_prominence, hills.noise))
 }
 

@@ -13,7 +13,7 @@ pub type Mixture {
   pub readonly unit: F64,
   pub readonly islands: List<Island>,
   weight_before: List<F64>,
-}
+} where islands.size > 0
 
 pub data ScaleOutOfRange {}
 

@@ -4,6 +4,8 @@ import ./hills { Hill }
 
 // Returns the prominence of each hill in a row.
 pub fn of_each(row: [Hill]) -> List<F64> {
+  claim result.size == row.size
+
   forward = row.map(hill => Climb { from: hill.start.height, to: hill.peak.height })
   backward = row.reversed().map(hill => Climb { from: hill.end.height, to: hill.peak.height })
   left = saddles(forward, (earlier, peak) => earlier >= peak)
