@@ -156,12 +156,16 @@ pub fn Curve.highest_density_region(self, probability: Share) -> Region {
 
   // The search isn't proved, so these two hold because its answer is checked.
   claim result.intervals.is_empty() == (probability == 0.0)
-  claim @probability_in(result.intervals) >= probability - slack(result.intervals.size)
+  claim result.intervals.sum(interval => @cumulative(interval.high) - @cumulative(interval.low))
+    >= probability - (1e-9 + 1e-15 * F64(result.intervals.size))
 
   part = densest.part(@mixture, probability)
   joined = @intervals_of(part.stretches)
-  is_enough = @probability_in(joined) >= probability - slack(joined.size)
-  if not is_enough or joined.is_empty() != (probability == 0.0) {
+  held = joined.sum(interval => @cumulative(interval.high) - @cumulative(interval.low))
+
+  // That sum rounds at each interval.
+  slack = 1e-9 + 1e-15 * F64(joined.size)
+  if not (held >= probability - slack) or joined.is_empty() != (probability == 0.0) {
     panic("the densest part holds the probability that was asked for")
   }
 
@@ -184,13 +188,6 @@ fn Curve.intervals_of(self, stretches: [Stretch]) -> List<Interval> {
     wide.map(stretch => @enclosing(@mixture.islands[stretch.island], stretch.from, stretch.to))
   )
 }
-
-fn Curve.probability_in(self, disjoint: [Interval]) -> F64 {
-  disjoint.sum(interval => @cumulative(interval.high) - @cumulative(interval.low))
-}
-
-// How far a region may fall short of its probability. Adding that up rounds at each interval.
-fn slack(interval_count: Size) -> F64 { 1e-9 + 1e-15 * F64(interval_count) }
 
 // Converts a range of positions to values. It rounds outward, so that no probability is lost where
 // the floats are coarse beside the bandwidth.
