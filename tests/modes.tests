@@ -35,6 +35,33 @@ test "a flat top is one mode, in its middle" {
   expect flat.x.is_near(0.5, 1e-12)
 }
 
+test "a flat top that meets just one limit has its mode there" {
+  values = grid(0.25, 99.75, 199)
+  expect curve_of(values, Options { ..unit_bumps, lower: 0.0 }).modes().map(mode => mode.x) == [0.0]
+  expect curve_of(values, Options { ..unit_bumps, upper: 100.0 }).modes().map(mode => mode.x)
+    == [100.0]
+}
+
+test "a peak that's a hair off center isn't taken for a flat top" {
+  extra = each(1e-6, 1e-5, -1e-5, 1e-4)
+  curve = curve_of([0.0, 0.5], Options { ..unit_bumps, weights: [1.0 - extra, 1.0 + extra] })
+
+  // Near the middle, the slope is zero where x = 0.25 * extra + x / 16, measured from there.
+  expect curve.modes()[0].x.is_near(0.25 + 0.25 * extra * 16.0 / 15.0, 1e-11)
+}
+
+test "of two equally high peaks, the left one gets the full prominence" {
+  // Each bump is too far from the other to round its height differently.
+  [left, right] = curve_of([0.0, 12.0], unit_bumps).modes() else panic("expected two modes")
+  expect left.density == right.density and left.prominence == 1.0 and right.prominence < 1.0
+}
+
+test "a peak is a mode from a prominence of 1e-10" {
+  (weight, count) = each((0.99e-10, 1), (1.01e-10, 2))
+  options = Options { ..unit_bumps, weights: [1.0, weight] }
+  expect curve_of([0.0, each(17.0, 99.0)], options).modes().size == count
+}
+
 test "a weight that's next to nothing makes no mode" {
   options = Options { ..unit_bumps, weights: [1e300, each(1e280, 1e-300)] }
   expect curve_of([0.0, each(12.0, 99.0)], options).modes().size == 1
@@ -64,5 +91,24 @@ test "each mode is a peak of the plain curve, and they come in order" (seed: Int
     for step in [-1e-4, 1e-4] {
       expect model.density(mode.x + step * model.bandwidth) <= mode.density * (1.0 + 1e-12)
     }
+  }
+}
+
+test "a mode's prominence is its height above the plain curve's valleys" (seed: Int) {
+  model = random_case(seed)
+  modes = model.curve().modes()
+  top = modes.map(mode => mode.density).max() else panic("expected a mode")
+  valleys = List.filled_by(modes.size - 1, index => {
+    xs = grid(modes[index].x, modes[index + 1].x, 200)
+    xs.map(x => model.density(x)).min() else panic("a grid has points")
+  })
+
+  for index, mode in modes {
+    left = modes[..index].find_last_where(other => other.density >= mode.density)
+    right = modes[index + 1..].find_where(other => other.density > mode.density)
+    on_left = if left is some(at) { valleys[at..index].min() } else { none }
+    on_right = if right is some(gap) { valleys[index..index + gap + 1].min() } else { none }
+    saddle = max(on_left else 0.0, on_right else 0.0)
+    expect mode.prominence.is_near((mode.density - saddle) / top, 1e-4)
   }
 }
