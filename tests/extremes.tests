@@ -72,3 +72,33 @@ test "a bump on the last float needs a limit, or its region and its chart would 
   expect_rules(curve_of([0.0, last], limited), [0.0, last], 0.9)
   expect_rules(curve_of([0.0, last.nextafter(0.0)], options), [0.0, last], 0.9)
 }
+
+test "a curve is refused for its width only if its ends are too far apart for a float" {
+  values: List<F64> = [0.0, 1.0]
+  expect_rules(curve_of(values, Options { bandwidth: :fixed(9.9e306) }), values, 0.9)
+  expect kde.estimate(values, Options { bandwidth: :fixed(1e307) }) fails :scale_out_of_range
+
+  high: List<F64> = [1e308, 1.1e308]
+  expect_rules(curve_of(high, Options {}), high, 0.9)
+}
+
+// Timestamps and prices are like this. The floats may be as coarse as the bumps are wide.
+test "a small spread far from zero gets a curve that keeps the rules" (seed: Int) {
+  var rng = random.new(seed)
+  offset = [1.0, -1e9, 1e15, 1e-200, 1e300][rng.below(5)]
+  scale = offset.abs() * F64.pow(10.0, -15.0 * rng.float())
+  values = ([-1.0, 1.0] + List.filled_by(rng.below(8), _ => rng.normal()))
+    .map(value => offset + scale * value)
+    .sorted()
+
+  gaps = [F64.infinity(), 0.0, 1e-9, 0.5, 9.0 * rng.float()]
+  unevenness = [0.0, 1.0, 10.0][rng.below(3)]
+  curve = curve_of(values, Options {
+    weights: values.map(_ => (unevenness * rng.normal()).exp()),
+    lower: values[0] - scale * gaps[rng.below(5)],
+    upper: values[values.size - 1] + scale * gaps[rng.below(5)],
+    bandwidth: [Bandwidth.silverman, :sheather_jones, :fixed(scale / 18.0)][rng.below(3)],
+  })
+
+  expect_rules(curve, values, rng.float())
+}
