@@ -20,3 +20,14 @@ test "a flat stretch at zero is entered at its near end" {
   (below, above) = narrow(0.0, 9.0, 1e-9, x => min(x - 1.0, 0.0))
   expect below < 1.0 <= above <= 1.0 + 1e-9
 }
+
+test "a root that misleads the secant takes at most four times as many steps as bisection" {
+  var calls = 0
+  (below, above) = narrow(0.0, 1.0, 1e-9, x => {
+    calls += 1
+    if x < 0.3 { -1e-100 } else { 1e100 }
+  })
+
+  expect below < 0.3 <= above and above - below <= 1e-9
+  expect calls <= 2 + 4 * 30
+}

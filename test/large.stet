@@ -51,6 +51,12 @@ fn main() {
   run("bell, Sheather-Jones", bell, Options { bandwidth: :sheather_jones })
   run("weighted durations", bell.map(value => value.exp()), Options { weights, lower: 0.0 })
   run("heavy tails, Sheather-Jones", heavy_tails, Options { bandwidth: :sheather_jones })
+  run("even between limits, Sheather-Jones", even.map(_ => rng.float()), Options {
+    lower: 0.0,
+    upper: 1.0,
+    bandwidth: :sheather_jones,
+  })
+
   run("one long plateau", even, Options { bandwidth: :fixed(100.0) })
   run("a peak for each value", even[..count / 20], Options { bandwidth: :fixed(0.01) })
 }
