@@ -6,11 +6,15 @@
 - **Should a value outside the limits be dropped?** It's refused, since dropping or moving it would
   silently change the picture.
 - **How close to one is "within tolerance"?** It's taken to be 1e-9.
+- **Should Sheather-Jones try narrower bumps before it calls a sample even?** It doesn't look below
+  its first guess if that guess asks for wider ones, since rounded data has a solution down there
+  that puts a spike on each value. So a few small samples between two limits get a flat curve,
+  though a narrower bandwidth would solve the equation.
 
 ## Rules that must always hold
-1. My curve never dips below zero.
-2. Nothing shows up outside my limits: the density there is exactly zero, and no mode or region
-   lies there.
+1. My curve never dips below zero, and is never NaN, wherever I read its density.
+2. Nothing shows up outside my limits: the density there is exactly zero, and no mode, region or
+   point of a chart lies there.
 3. No probability is lost or invented. The density integrates to one, even when the bumps are wider
    than the limits, and the cumulative probability is its integral.
 4. A region holds the probability that I asked for and is no wider than it has to be. Its intervals
@@ -18,7 +22,7 @@
 5. The modes are the curve's real peaks. Rounding noise never adds one.
 6. If my sample has only one distinct value, I get a point mass and no bandwidth. Otherwise I never
    do.
-7. Bad input is refused with a reason, and never turns into a curve.
+7. Bad input is refused with a true reason, and never turns into a curve.
 
 ## Other rules that a user would notice
 - A bump is taken as zero from about 9 bandwidths out, so the density is exactly zero far from every

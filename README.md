@@ -53,29 +53,49 @@ is too wide or too narrow for 64-bit floats.
 
 A probability or a prominence that's outside 0 to 1 is the caller's bug, and panics.
 
-A million values take about 0.1 s to estimate, or 0.3 s by Sheather-Jones. After that, a density
-takes about a microsecond whatever the sample's size. Modes, regions and points take time in
-proportion to how many bandwidths the curve covers, which is usually a few milliseconds.
+A million values take about 0.1 s to estimate, or 0.3 s by Sheather-Jones, which can double if
+they're spread evenly between two limits. After that, a density takes about a microsecond whatever
+the sample's size. Modes, regions and points take time in proportion to how many bandwidths the
+curve covers, which is usually a few milliseconds.
 
 ## What's proved, and what's tested
 
 Proved for every call that returns:
-- The density is never negative, and is exactly zero outside your limits.
-- The cumulative probability is never below 0 or above 1. It's exactly 0 at and below the lower
-  limit, and exactly 1 at and above the upper one.
-- A region's intervals are sorted, disjoint and within the limits. No mode is outside the limits.
+- The density is exactly zero outside your limits.
+- The cumulative probability is exactly 0 at and below the lower limit, and exactly 1 at and above
+  the upper one.
+- No density is negative, whether it comes from `density`, a mode, a point or a region's
+  `threshold`. The cumulative probability is never below 0 or above 1. These hold because rounding
+  is cut off at those ends, so they say nothing about accuracy.
+- A chart has at least one point. Its points ascend within the limits, and each has the curve's
+  density at its `x`.
+- No mode is outside the limits, or less prominent than you asked for. There's always one whose
+  prominence is 1.
+- A region's intervals are sorted, disjoint and within the limits. They include every stretch that
+  the search for the densest part found, and joining those fills no gap between them. The search
+  itself isn't proved.
 - A sound sample with one distinct value among those that have weight gives a point mass there,
   and no other sample does.
-- Bad values, weights and limits are refused. With sound options, nothing else is, unless it's with
-  `:scale_out_of_range`.
+- Bad values, weights, limits and fixed bandwidths are refused, and an `observations` under 2 never
+  gives a curve. Nothing else is refused, unless it's with `:scale_out_of_range`. Any other
+  `Problem` is true of your input, at the index that it names.
+- A curve has the limits that you gave it, and your bandwidth if you fixed one. Its bandwidth is
+  above zero.
 
-The ranges of the density and the cumulative probability hold because rounding is cut off at their
-ends. That each interval's `low` is at most its `high` is checked on every call.
+Checked on every call, so that a bug in the package would panic and not give you a wrong answer.
+That these checks pass is only tested:
+- A density is finite and a cumulative probability isn't NaN, unless you asked about NaN. No mode
+  or point is at NaN, and the highest peak has a finite height above zero.
+- By the curve's own `cumulative`, a region holds at least its probability, less 1e-9 and 1e-15 for
+  each interval. It's empty only for a probability of 0, and each `low` is at most its `high`.
 
 Only tested, mostly against a plain sum over every bump and reflection:
 - The values of the density and the cumulative probability, to 1e-12 on small samples (for the
-  density, per bandwidth), that neither is NaN, and that the density integrates to one.
-- That a region holds its probability to 1e-9, and is the narrowest that does.
-- That the modes are the curve's peaks.
-- Both bandwidth rules, against their textbook formulas.
+  density, per bandwidth), and that the density integrates to one.
+- That a region holds its probability to 1e-9 by the plain sum, and is the narrowest that does.
+- That the modes are the curve's peaks, in order, and their densities and prominences.
+- That the line through a chart's points stays within 0.2% of the curve's height, and that a
+  chart's and a region's ends are finite.
+- Both bandwidth rules, against their textbook formulas, with and without weights, `observations`
+  and each limit.
 - That ordinary samples aren't refused for their scale, and that extreme ones cause no panic.
