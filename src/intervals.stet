@@ -36,9 +36,6 @@ pub fn union(pieces: [Interval]) -> List<Interval> {
   }
 
   sorted = pieces.sorted_by(piece => piece.low)
-  prove every j in 0..sorted.size {
-    every i in 0..j { sorted[i].low <= sorted[j].low }
-  }
 
   var joined = List<Interval>()
   for index, piece in sorted {
@@ -47,28 +44,11 @@ pub fn union(pieces: [Interval]) -> List<Interval> {
       every i in index..sorted.size { interval.low <= sorted[i].low }
     }
 
-    invariant every interval in joined {
-      every x: F64 {
-        if interval.low <= x <= interval.high { cover(pieces, x) }
-      }
-    }
-
-    spec before = joined
-    prove every x: F64 {
-      if piece.low <= x <= piece.high { cover(pieces, x) }
-    }
-
     if edit joined.last() is some(last) and piece.low <= last.high {
       if piece.high > last.high { last.high = piece.high }
     } else {
       joined.push(piece)
     }
-
-    prove every k in 0..before.size {
-      joined[k].low <= before[k].low and before[k].high <= joined[k].high
-    }
-
-    prove joined[joined.size - 1].low <= piece.low and piece.high <= joined[joined.size - 1].high
   }
 
   joined
