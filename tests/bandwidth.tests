@@ -203,6 +203,13 @@ test "Sheather-Jones separates peaks that the rule of thumb runs together" {
   expect curve_of(values, Options {}).modes(0.5).size == 1
 }
 
+test "true limits don't flatten five clear clusters" {
+  var rng = random.new(1)
+  values = List.filled_by(500, index => F64(index % 5) + 0.5 + 0.07 * rng.normal())
+  expect curve_of(values, sheather_jones).modes(0.5).size == 5
+  expect curve_of(values, Options { ..sheather_jones, lower: 0.0, upper: 5.0 }).modes(0.5).size == 5
+}
+
 test "Sheather-Jones doesn't take a limit for a sharp bend" {
   // These are the quantiles of the right half of a bell, the logistic one.
   values = grid(0.0005, 0.9995, 999).map(share => share.atanh())
