@@ -203,6 +203,38 @@ test "Sheather-Jones separates peaks that the rule of thumb runs together" {
   expect curve_of(values, Options {}).modes(0.5).size == 1
 }
 
+// Returns values around 0.5, 1.5 and so on, all between 0 and the number of clusters.
+fn clustered(edit rng: random.Rng, clusters: Size, count: Size) -> List<F64> {
+  List.filled_by(count, _ => F64(rng.below(clusters)) + 0.5 + 0.12 * (rng.float() - rng.float()))
+}
+
+test "Sheather-Jones finds every cluster of a large sample, whatever its limits" (seed: Int) {
+  var rng = random.new(seed)
+  clusters = 2 + rng.below(9)
+  values = clustered(edit rng, clusters, 200 * clusters)
+  (lower, upper) = (each(-F64.infinity(), 0.0), each(F64.infinity(), F64(clusters)))
+  modes = curve_of(values, Options { ..sheather_jones, lower, upper }).modes(0.4)
+  expect modes.size == clusters
+  for index, mode in modes { expect mode.x.is_near(F64(index) + 0.5, 0.1) }
+}
+
+test "limits never make Sheather-Jones pass over a solution for a wider one" (seed: Int) {
+  var rng = random.new(seed)
+  clusters = 3 + rng.below(3)
+  values = clustered(edit rng, clusters, 20).sorted()
+  (lower, upper) = (0.0, if rng.chance(0.7) { F64(clusters) } else { F64.infinity() })
+  chosen = width_of(values, Options { ..sheather_jones, lower, upper })
+
+  // A solution counts if it's as wide as the one without limits, and as most gaps between values.
+  gaps = List.filled_by(19, index => values[index + 1] - values[index]).sorted()
+  var width = max(width_of(values, sheather_jones), gaps[9])
+  while width < chosen {
+    model = Plain { values, weights: values.map(_ => 1.0), bandwidth: width, lower, upper }
+    expect textbook.sheather_jones_step(model, 20.0, plain_spread(values, 1.349)) > 0.99 * width
+    width *= 1.3
+  }
+}
+
 test "true limits don't flatten five clear clusters" {
   var rng = random.new(1)
   values = List.filled_by(500, index => F64(index % 5) + 0.5 + 0.07 * rng.normal())
