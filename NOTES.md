@@ -6,10 +6,11 @@
 - **Should a value outside the limits be dropped?** It's refused, since dropping or moving it would
   silently change the picture.
 - **How close to one is "within tolerance"?** It's taken to be 1e-9.
-- **Should Sheather-Jones try narrower bumps before it calls a sample even?** It doesn't look below
-  its first guess if that guess asks for wider ones, since rounded data has a solution down there
-  that puts a spike on each value. So a few small samples between two limits get a flat curve,
-  though a narrower bandwidth would solve the equation.
+- **Should Sheather-Jones look harder for a long row of evenly spaced clusters?** It finds 10
+  clusters of 100 values, but smooths 10 of 30, or 24 of 100, into a plateau. Between two limits it
+  also flattens 5 or more clusters that are exact copies of each other, as made-up data can be.
+  Taking the narrowest solution would find most of them, but makes every estimate slower and can
+  give another answer than R's.
 
 ## Rules that must always hold
 1. My curve never dips below zero, and is never NaN, wherever I read its density.
@@ -35,8 +36,10 @@
 - If the quartiles are equal, both bandwidth rules go by the standard deviation alone.
 - Sheather-Jones allows for the limits, and Silverman's rule ignores them.
 - The Sheather-Jones equation can have several solutions, and the search goes outward from about
-  Silverman's width. If a sample is so even between two limits that there's no solution from there
-  up to its range, the bandwidth is that range. Two solutions within 1% of each other can be missed.
+  Silverman's width. With a limit, it starts from its answer without limits if that's narrower, but
+  not from below the median gap between distinct values. If a sample is so even between two limits
+  that there's no solution from there up to its range, the bandwidth is that range. Two solutions
+  within 1% of each other can be missed.
 - A peak at a limit is a mode. A flat top is one mode, in its middle, or at the limit if it meets
   just one. A peak whose prominence is under 1e-10 isn't a mode.
 - Of two equally high peaks, the left one gets the full prominence.

@@ -53,10 +53,10 @@ is too wide or too narrow for 64-bit floats.
 
 A probability or a prominence that's outside 0 to 1 is the caller's bug, and panics.
 
-A million values take about 0.1 s to estimate, or 0.3 s by Sheather-Jones, which can double if
-they're spread evenly between two limits. After that, a density takes about a microsecond whatever
-the sample's size. Modes, regions and points take time in proportion to how many bandwidths the
-curve covers, which is usually a few milliseconds.
+A million values take about 0.1 s to estimate, or 0.3 s by Sheather-Jones. That takes two or three
+times as long with limits, and a few seconds if the tails are very long. After that, a density takes
+about a microsecond whatever the sample's size. Modes, regions and points take time in proportion to
+how many bandwidths the curve covers, which is usually a few milliseconds.
 
 ## What's proved, and what's tested
 
@@ -97,5 +97,5 @@ Only tested, mostly against a plain sum over every bump and reflection:
 - That the line through a chart's points stays within 0.2% of the curve's height, and that a
   chart's and a region's ends are finite.
 - Both bandwidth rules, against their textbook formulas, with and without weights, `observations`
-  and each limit.
+  and each limit. That Sheather-Jones finds up to ten clusters in a large sample, with any limits.
 - That ordinary samples aren't refused for their scale, and that extreme ones cause no panic.

@@ -259,3 +259,17 @@ test "Sheather-Jones isn't thrown by rounded values or a wild outlier" {
   ages = List.filled_by(5000, _ => (40.0 + 12.0 * rng.normal()).round())
   expect curve_of(ages + [1e300], sheather_jones).modes(0.05).size == 1
 }
+
+test "limits don't send Sheather-Jones down to a spike on each rounded value" {
+  var rng = random.new(3)
+  hours = List.filled_by(20_000, _ => F64(rng.below(24)))
+  expect width_of(hours, sheather_jones) < 0.1
+  expect width_of(hours, Options { ..sheather_jones, lower: -0.5, upper: 23.5 }) > 1.0
+}
+
+test "Sheather-Jones takes a sample that needs its limit to stay among the floats" {
+  last = F64.max_value()
+  values = rainfall + [last]
+  expect kde.estimate(values, sheather_jones) fails :scale_out_of_range
+  expect kde.estimate(values, Options { ..sheather_jones, upper: last }) succeeds
+}
