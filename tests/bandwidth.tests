@@ -93,6 +93,13 @@ test "equal quartiles fall back on the standard deviation, even when the ranks a
   expect width_of([0.0, 1.0, 2.0], options).is_near(expected, 1e-12)
 }
 
+test "moving one percent of the weight doesn't turn the bumps into needles" {
+  ratings: List<F64> = [1.0, 2.0, 3.0, 4.0, 5.0]
+  before = width_of(ratings, Options { weights: [2.0, 5.0, 5.0, 81.0, 7.0] })
+  after = width_of(ratings, Options { weights: [2.0, 5.0, 6.0, 80.0, 7.0] })
+  expect (after / before).is_near(1.0, 0.02)
+}
+
 test "a wild outlier doesn't widen the bumps" {
   expect width_of(rainfall + [1e300]) == width_of(rainfall + [100.0])
 }
