@@ -93,6 +93,21 @@ test "equal quartiles fall back on the standard deviation, even when the ranks a
   expect width_of([0.0, 1.0, 2.0], options).is_near(expected, 1e-12)
 }
 
+test "weights never make needles of values that are a whole step apart" (seed: Int) {
+  var rng = random.new(seed)
+  values = List.filled_by(2 + rng.below(5), index => F64(index))
+  var weights = values.map(_ => 0.5 + rng.float())
+  weights[rng.below(values.size)] *= 1.0 + 9.0 * F64(values.size) * rng.float()
+
+  // However an unweighted sample repeats such values, its spread is its standard deviation, or else
+  // comes from quartiles that are at least a quarter of a step apart.
+  observations = each(none, some(2), some(3), some(10))
+  size = textbook.size_of(weights, observations)
+  deviation = textbook.deviation(Plain { values, weights, bandwidth: 1.0 }, size)
+  narrowest = 0.9 * min(deviation, 0.25 / 1.34) * size.pow(-0.2)
+  expect width_of(values, Options { weights, observations }) >= 0.9999 * narrowest
+}
+
 test "moving one percent of the weight doesn't turn the bumps into needles" {
   ratings: List<F64> = [1.0, 2.0, 3.0, 4.0, 5.0]
   before = width_of(ratings, Options { weights: [2.0, 5.0, 5.0, 81.0, 7.0] })

@@ -22,11 +22,16 @@ pub fn range_of(model: Plain) -> F64 {
   highest - lowest
 }
 
-pub fn spread(model: Plain, size: F64, normal_range: F64) -> F64 {
+pub fn deviation(model: Plain, size: F64) -> F64 {
   mean = mean_of(model, x => x)
-  deviation = (mean_of(model, x => (x - mean).powi(2)) * size / (size - 1.0)).sqrt()
+  (mean_of(model, x => (x - mean).powi(2)) * size / (size - 1.0)).sqrt()
+}
+
+pub fn spread(model: Plain, size: F64, normal_range: F64) -> F64 {
   range = quantile(model, size, 0.75) - quantile(model, size, 0.25)
-  if range < 1e-12 { deviation } else { min(deviation, range / normal_range) }
+  if range < 1e-12 { return deviation(model, size) }
+
+  min(deviation(model, size), range / normal_range)
 }
 
 // Lays the sorted values along a line of length `size`, each as long as its share of the weight,
