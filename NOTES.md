@@ -33,7 +33,8 @@
 - One distinct value gives a point mass even if a fixed bandwidth was asked for.
 - By default, weights count as Kish's effective number of observations, and never as fewer than 2.
   With two distinct values, an `observations` under 2 is refused.
-- If the quartiles are equal, both bandwidth rules go by the standard deviation alone.
+- If the quartiles are equal, both bandwidth rules go by the standard deviation alone. Weighted
+  quartiles count as equal if they're under a quarter of the way from one value to the next.
 - Sheather-Jones allows for the limits, and Silverman's rule ignores them.
 - The Sheather-Jones equation can have several solutions, and the search goes outward from about
   Silverman's width. With a limit, it starts from its answer without limits if that's narrower, but

@@ -12,6 +12,10 @@ const flat_roughness = 1e-20
 // Two solutions of the Sheather-Jones equation can be missed if their ratio is under this.
 const least_growth = 1.01
 
+// A share of a gap that's under this comes from rounding a rank. Even that much of the gap to a
+// wild outlier would swamp the rest.
+const rank_error = 1e-6
+
 // Returns how many independent observations the weights are worth, by Kish's formula. That's the
 // number of values when the weights are equal.
 pub fn effective_size(weights: [F64]) -> F64 {
@@ -144,20 +148,20 @@ fn standard_deviation(sample: Sample, size: F64) -> F64 {
 
 // Adds up the part of each gap between values that lies between the quartiles.
 fn interquartile_range(sample: Sample, size: F64) -> F64 {
-  var weight_below = 0.0, range = 0.0
+  var weight_below = 0.0, range = 0.0, gaps_spanned = 0.0
   for index in 1..sample.observations.size {
     weight_below += sample.observations[index - 1].weight
     rank = weight_below * (size / sample.total_weight)
     share = share_of_gap_below(0.75, rank, size) - share_of_gap_below(0.25, rank, size)
-
-    // A smaller share is a rounding error, which would make equal quartiles look barely apart, and
-    // the bandwidth tiny.
-    if share > 1e-6 {
+    if share > rank_error {
       range += share * (sample.observations[index].value - sample.observations[index - 1].value)
+      gaps_spanned += share
     }
   }
 
-  range
+  // Without weights, quartiles that differ are at least a quarter of a gap apart. Weights can put
+  // them any sliver apart, which would make the bandwidth tiny, so those count as equal.
+  if gaps_spanned < 0.25 - rank_error { 0.0 } else { range }
 }
 
 // Returns how much of a gap between two values lies below a quantile, given that `rank` of the

@@ -93,6 +93,14 @@ test "equal quartiles fall back on the standard deviation, even when the ranks a
   expect width_of([0.0, 1.0, 2.0], options).is_near(expected, 1e-12)
 }
 
+test "quartiles that are just a quarter of a gap apart aren't equal, even as counts" {
+  expected = 0.9 * 0.25 / 1.34 * F64.pow(4.0, -0.2)
+  expect width_of([0.0, 0.0, 0.0, 1.0]).is_near(expected, 1e-12)
+  unit = each(1.0, 0.1, 0.7, 1e-5)
+  options = Options { weights: [3.0 * unit, unit], observations: 4 }
+  expect width_of([0.0, 1.0], options).is_near(expected, 1e-12)
+}
+
 test "weights never make needles of values that are a whole step apart" (seed: Int) {
   var rng = random.new(seed)
   values = List.filled_by(2 + rng.below(5), index => F64(index))

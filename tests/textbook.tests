@@ -28,10 +28,22 @@ pub fn deviation(model: Plain, size: F64) -> F64 {
 }
 
 pub fn spread(model: Plain, size: F64, normal_range: F64) -> F64 {
-  range = quantile(model, size, 0.75) - quantile(model, size, 0.25)
-  if range < 1e-12 { return deviation(model, size) }
+  // The quartiles count as equal if they're under a quarter of the way from one value to the next.
+  var distinct = List<F64>()
+  for index, value in model.values {
+    if model.weights[index] > 0.0 { distinct.push_unique(value) }
+  }
 
-  min(deviation(model, size), range / normal_range)
+  places = model.values.map(value => F64(distinct.count(other => other < value)))
+  if quartile_distance(Plain { ..model, values: places }, size) < 0.249999 {
+    return deviation(model, size)
+  }
+
+  min(deviation(model, size), quartile_distance(model, size) / normal_range)
+}
+
+fn quartile_distance(model: Plain, size: F64) -> F64 {
+  quantile(model, size, 0.75) - quantile(model, size, 0.25)
 }
 
 // Lays the sorted values along a line of length `size`, each as long as its share of the weight,
