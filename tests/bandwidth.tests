@@ -127,6 +127,12 @@ test "a wild outlier doesn't widen the bumps" {
   expect width_of(rainfall + [1e300]) == width_of(rainfall + [100.0])
 }
 
+test "an outlier that weighs next to nothing changes nothing, on either side" {
+  options = Options { weights: [1.0, 1.0, 1.0, 1.0, 1e-300] }
+  width = width_of([1.0, 1.0, 4.0, 4.0, each(1e30, -1e30)], options)
+  expect width.is_near(width_of([1.0, 1.0, 4.0, 4.0]), 1e-12)
+}
+
 test "values that barely differ, or barely count, still get a curve" {
   expect width_of([0.3, 0.1 + 0.2]) > 0.0
   expect width_of([0.0, 1.0], Options { weights: [1.0, 1e-200] }) > 0.0
