@@ -127,6 +127,15 @@ test "a wild outlier doesn't widen the bumps" {
   expect width_of(rainfall + [1e300]) == width_of(rainfall + [100.0])
 }
 
+test "Silverman's rule stays accurate however far and light an outlier is" (seed: Int) {
+  var rng = random.new(seed), model = random_case(seed)
+  model.values.push(each(1.0, -1.0) * F64.pow(10.0, 150.0 * rng.float()))
+  model.weights.push(F64.pow(10.0, -300.0 * rng.float()))
+  size = textbook.size_of(model.weights, none)
+  expected = 0.9 * textbook.spread(model, size, 1.34) * size.pow(-0.2)
+  expect (width_of(model.values, Options { weights: model.weights }) / expected).is_near(1.0, 1e-9)
+}
+
 test "an outlier that weighs next to nothing changes nothing, on either side" {
   options = Options { weights: [1.0, 1.0, 1.0, 1.0, 1e-300] }
   width = width_of([1.0, 1.0, 4.0, 4.0, each(1e30, -1e30)], options)
