@@ -139,10 +139,11 @@ fn spread(sample: Sample, size: F64, normal_range: F64) -> F64 {
 
 fn standard_deviation(sample: Sample, size: F64) -> F64 {
   // Values are measured as shares of the range, so that their squares can't overflow or underflow.
-  lowest = sample.lowest()
-  range = sample.highest() - lowest
-  mean = sample.mean_of(value => (value - lowest) / range)
-  variance = sample.mean_of(value => ((value - lowest) / range - mean).powi(2))
+  // They're measured from the heaviest, since from a far outlier they could all round to the same.
+  heaviest = sample.observations.max_by(item => item.weight) else panic("a sample isn't empty")
+  range = sample.highest() - sample.lowest()
+  mean = sample.mean_of(value => (value - heaviest.value) / range)
+  variance = sample.mean_of(value => ((value - heaviest.value) / range - mean).powi(2))
   range * (variance * size / (size - 1.0)).sqrt()
 }
 
