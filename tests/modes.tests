@@ -56,6 +56,11 @@ test "of two equally high peaks, the left one gets the full prominence" {
   expect left.density == right.density and left.prominence == 1.0 and right.prominence < 1.0
 }
 
+test "the left of two twin peaks is the prominent one, however their heights are rounded" {
+  [main] = curve_of([0.0, 2.1], unit_bumps).modes(0.05) else panic("expected one mode")
+  expect main.x < 1.05
+}
+
 test "a peak is a mode from a prominence of 1e-10" {
   (weight, count) = each((0.99e-10, 1), (1.01e-10, 2))
   options = Options { ..unit_bumps, weights: [1.0, weight] }
