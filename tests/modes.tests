@@ -56,6 +56,24 @@ test "of two equally high peaks, the left one gets the full prominence" {
   expect left.density == right.density and left.prominence == 1.0 and right.prominence < 1.0
 }
 
+test "a symmetric sample's peaks pair up, and the left of each pair is the more prominent" (
+  seed: Int,
+) {
+  half = random_case(seed)
+  limit = each(F64.infinity(), 12.0)
+  modes = curve_of(half.values + half.values.map(value => -value), Options {
+    weights: half.weights + half.weights,
+    lower: -limit,
+    upper: limit,
+    bandwidth: :fixed(half.bandwidth),
+  }).modes()
+
+  for index, left in modes[..modes.size / 2] {
+    right = modes[modes.size - 1 - index]
+    expect left.density == right.density and left.prominence >= right.prominence - 1e-12
+  }
+}
+
 test "the left of two twin peaks is the prominent one, however their heights are rounded" {
   [main] = curve_of([0.0, 2.1], unit_bumps).modes(0.05) else panic("expected one mode")
   expect main.x < 1.05
