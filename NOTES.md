@@ -43,7 +43,8 @@
   within 1% of each other can be missed.
 - A peak at a limit is a mode. A flat top is one mode, in its middle, or at the limit if it meets
   just one. A peak whose prominence is under 1e-10 isn't a mode.
-- Of two equally high peaks, the left one gets the full prominence.
+- Of two equally high peaks, the left one gets the full prominence. Peaks within about 1e-12 of each
+  other's height count as equal, and are given the same density.
 - A region's ends are rounded outward. So where the floats are coarse beside the bandwidth, it can
   hold more than was asked for, but not less.
 - Every end of a region and every point of a chart is finite. So a sample that has the largest

@@ -128,6 +128,7 @@ pub fn Curve.modes(self, min_prominence: Share = 0.0) -> List<Mode> {
     }
   }
 
+  prominence.level_ties(edit row)
   prominences = prominence.of_each(row)
   highest = prominences.max() else panic("every island has a hill")
   if not (0.0 < highest < F64.infinity()) { panic("a mixture has weight") }

@@ -2,6 +2,19 @@
 // has none to reach, so its prominence is its height. Of equal peaks, the first counts as higher.
 import ./hills { Hill }
 
+// Rounding can make equal peaks differ by up to this share of their height.
+const tie_share = 1e-12
+
+// Gives peaks that differ only by rounding the same height. Allowing for that in each comparison
+// wouldn't do, since three close peaks could then each count as higher than another.
+pub fn level_ties(edit row: [Hill]) {
+  var level = F64.infinity()
+  for index in List.filled_by(row.size, i => i).sorted_by(i => -row[i].peak.height) {
+    edit peak = row[index].peak
+    if peak.height >= level * (1.0 - tie_share) { peak.height = level } else { level = peak.height }
+  }
+}
+
 // Returns the prominence of each hill in a row.
 pub fn of_each(row: [Hill]) -> List<F64> {
   claim result.size == row.size

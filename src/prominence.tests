@@ -19,6 +19,12 @@ expect of_each(row_of([0.0, 5.0, 4.0, 5.0, 0.0])) == [5.0, 1.0]
 // A peak at a limit is measured on its open side.
 expect of_each(row_of([4.0, 4.0, 1.0, 6.0, 0.0])) == [3.0, 6.0]
 
+test "peaks within rounding of a higher one are raised to it, and no others" {
+  var row = row_of([0.0, 1.0 - 1.4e-12, 0.5, 1.0 - 0.7e-12, 0.5, 1.0, 0.0])
+  level_ties(edit row)
+  expect row.map(hill => hill.peak.height) == [1.0 - 1.4e-12, 1.0, 1.0]
+}
+
 // Walks from a peak until it meets a higher one, and returns the lowest height on the way. That's 0
 // if there's no higher one.
 fn plain_saddle(heights: [F64], peak: Int, step: Int) -> F64 {
