@@ -6,6 +6,13 @@
 - **Should a value outside the limits be dropped?** It's refused, since dropping or moving it would
   silently change the picture.
 - **How close to one is "within tolerance"?** It's taken to be 1e-9.
+- **Should Sheather-Jones resist heavy ties?** It follows the textbook, which takes a pile of equal
+  values for a spike. If a tenth of 10,000 values in a bell are zero, it finds about 100 modes, and
+  1,000 ratings from 1 to 5 get a bandwidth of 0.01. A floor under the bandwidth would stop that, but
+  would leave the formula. For now, README.md warns of it.
+- **Should values that differ only by rounding count as ties?** They don't, as in R. So if the middle
+  half of a sample is a mix of `0.3` and `0.1 + 0.2`, the bandwidth is about 1e-17 and the curve is
+  all needles. A tolerance would stop that, but would also merge close values that really differ.
 - **Should Sheather-Jones look harder for a long row of evenly spaced clusters?** It finds 10
   clusters of 100 values, but smooths 10 of 30, or 24 of 100, into a plateau. Between two limits it
   also flattens 5 or more clusters that are exact copies of each other, as made-up data can be.
@@ -30,6 +37,8 @@
   value, and the region for a probability of 1 is finite. The region for 0 has no intervals.
 - A value whose weight is zero doesn't count as distinct, but still has to be finite and within the
   limits.
+- A weight under about 1e-323 of the largest adds no spread. So if all other values are that light,
+  both bandwidth rules refuse the sample for its scale.
 - One distinct value gives a point mass even if a fixed bandwidth was asked for.
 - By default, weights count as Kish's effective number of observations, and never as fewer than 2.
   With two distinct values, an `observations` under 2 is refused.

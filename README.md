@@ -36,6 +36,9 @@ demo/main.stet is a longer example, which draws its curve in the terminal.
 
 With equal weights and no limits, the two rules follow the formulas of R's `bw.nrd0` and `bw.SJ`.
 
+**If many values are exactly equal,** as with ratings or a pile of zeros, Sheather-Jones can choose
+far too narrow a bump and show modes that aren't there. Use Silverman's rule or a fixed width.
+
 `estimate` fails with a `Problem` that says why if the sample has no weight, a value isn't finite or
 is outside the limits, a weight is negative or isn't finite, an option makes no sense, or the curve
 is too wide or too narrow for 64-bit floats.
