@@ -8,16 +8,17 @@
 - **How close to one is "within tolerance"?** It's taken to be 1e-9.
 - **Should Sheather-Jones resist heavy ties?** It follows the textbook, which takes a pile of equal
   values for a spike. If a tenth of 10,000 values in a bell are zero, it finds about 100 modes, and
-  1,000 ratings from 1 to 5 get a bandwidth of 0.01. A floor under the bandwidth would stop that, but
-  would leave the formula. For now, README.md warns of it.
-- **Should values that differ only by rounding count as ties?** They don't, as in R. So if the middle
-  half of a sample is a mix of `0.3` and `0.1 + 0.2`, the bandwidth is about 1e-17 and the curve is
-  all needles. A tolerance would stop that, but would also merge close values that really differ.
+  1,000 ratings from 1 to 5 get a bandwidth of 0.01. A floor under the bandwidth would stop that,
+  but would leave the formula. For now, README.md warns of it.
+- **Should values that differ only by rounding count as ties?** They don't, as in R. So if the
+  middle half of a sample is a mix of `0.3` and `0.1 + 0.2`, the bandwidth is about 1e-17 and the
+  curve is all needles. A tolerance would stop that, but would also merge close values that really
+  differ.
 - **Should Sheather-Jones look harder for a long row of evenly spaced clusters?** It finds 10
   clusters of 100 values, but smooths 10 of 30, or 24 of 100, into a plateau. Between two limits it
-  also flattens 5 or more clusters that are exact copies of each other, as made-up data can be.
-  Taking the narrowest solution would find most of them, but makes every estimate slower and can
-  give another answer than R's.
+  can also flatten 5 or more clusters that are exact copies of each other, as made-up data can be.
+  Taking the narrowest solution might find more of them, but would be slower, and could give another
+  answer than R's.
 
 ## Rules that must always hold
 1. My curve never dips below zero, and is never NaN, wherever I read its density.
