@@ -1,0 +1,60 @@
+// A pile is a value with many copies among others that vary smoothly, such as amounts that are
+// often zero.
+import kde { Options }
+import ./plain { curve_of }
+
+const sheather_jones = Options { bandwidth: :sheather_jones }
+
+// Returns evenly spaced quantiles of a logistic bell, in ascending order.
+fn hump(count: Size, center: F64 = 0.0) -> List<F64> {
+  List.filled_by(count, index => center + ((F64(index) + 0.5) / (F64(count - index) - 0.5)).ln())
+}
+
+fn expect_width(values: [F64], options: Options, expected: F64) {
+  expect curve_of(values, options).bandwidth.is_near(expected, 1e-5 * expected)
+}
+
+test "a pile between two humps changes no bandwidth, and keeps its weight" {
+  humps = hump(200) + hump(200, 40.0)
+  values = humps + List.filled(400, 20.0)
+  expect_width(humps, sheather_jones, 0.846296)
+  expect_width(values, sheather_jones, 0.846296)
+
+  curve = curve_of(values, sheather_jones)
+  expect curve.modes().size == 3
+  expect (curve.cumulative(27.0) - curve.cumulative(13.0)).is_near(0.5, 1e-9)
+}
+
+test "a pile can be given as a count" {
+  options = Options {
+    ..sheather_jones,
+    weights: List.filled(400, 1.0) + [400.0],
+    observations: 800,
+  }
+
+  expect_width(hump(200) + hump(200, 40.0) + [20.0], options, 0.846296)
+}
+
+test "a pile widens the bumps no further than Silverman's rule" {
+  expect_width(hump(900), sheather_jones, 0.454158)
+  bandwidth = each(kde.Bandwidth.silverman, :sheather_jones)
+  expect_width(hump(900) + List.filled(300, 0.0), Options { bandwidth }, 0.225099)
+}
+
+test "it takes more than ten copies to make a pile" {
+  expect_width(hump(20) + List.filled(10, 0.0), sheather_jones, 0.142116)
+  expect_width(hump(20) + List.filled(11, 0.0), sheather_jones, 0.274798)
+}
+
+test "a pile can lie on a limit, which the rest keeps" {
+  rest = hump(400)[200..] + hump(200, 40.0)
+  values = rest + List.filled(300, 0.0)
+  options = Options { ..sheather_jones, lower: 0.0 }
+  expect_width(rest, options, 0.742218)
+  expect_width(values, options, 0.742218)
+  expect curve_of(values, options).modes().size == 2
+}
+
+test "a pile with just one other value is left to the equation" {
+  expect_width(List.filled(100, 0.0) + [1.0], sheather_jones, 0.00195206)
+}
