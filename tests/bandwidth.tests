@@ -1,6 +1,8 @@
 import kde { Bandwidth, Options }
 import random
-import ./plain { Plain, curve_of, grid, random_case }
+import /src/bandwidth as rules
+import /src/sample { Limits, Sample }
+import ./plain { Plain, curve_of, grid, random_case, random_counts }
 import ./textbook
 
 // The yearly rainfall of 70 US cities in inches, which R has as `precip`.
@@ -179,9 +181,15 @@ test "the Sheather-Jones bandwidth solves the paper's equation" (seed: Int) {
   expect_solution(model, F64(values.size), plain_spread(values, 1.349))
 }
 
-test "Sheather-Jones solves that equation with weights and observations too" (seed: Int) {
-  model = random_case(seed)
-  observations = each(none, some(2), some(500))
+// The equation can have several solutions, so this checks and returns the one that kde finds.
+fn solution_for(model: Plain, size: F64) -> F64 {
+  limits = Limits { lower: model.lower, upper: model.upper }
+  width = rules.sheather_jones(Sample(model.values, model.weights), limits, size)
+  expect_solution(Plain { ..model, bandwidth: width }, size, textbook.spread(model, size, 1.349))
+  width
+}
+
+fn expect_sheather_jones(model: Plain, observations: Int?) {
   width = width_of(model.values, Options {
     ..sheather_jones,
     weights: model.weights,
@@ -191,7 +199,25 @@ test "Sheather-Jones solves that equation with weights and observations too" (se
   })
 
   size = textbook.size_of(model.weights, observations)
-  expect_solution(Plain { ..model, bandwidth: width }, size, textbook.spread(model, size, 1.349))
+  whole = solution_for(model, size)
+  rest = textbook.without_piles(model, size)
+  if rest.weights == model.weights or textbook.distinct_values(rest).size < 2 {
+    expect (width / whole).is_near(1.0, 1e-7)
+    return
+  }
+
+  of_rest = solution_for(rest, max(size * rest.weights.sum() / model.weights.sum(), 2.0))
+  silverman = 0.9 * textbook.spread(model, size, 1.34) * size.pow(-0.2)
+  expect (width / max(whole, min(of_rest, silverman))).is_near(1.0, 1e-7)
+}
+
+test "Sheather-Jones solves that equation with weights and observations too" (seed: Int) {
+  expect_sheather_jones(random_case(seed), each(none, some(2), some(500)))
+}
+
+test "with piles, Sheather-Jones goes by the rest, as far up as Silverman's rule" (seed: Int) {
+  (model, total) = random_counts(seed)
+  expect_sheather_jones(model, each(none, some(12), some(total)))
 }
 
 test "Sheather-Jones gives up on an even sample only if no solution is above its first guess" {

@@ -1,7 +1,8 @@
 // A pile is a value with many copies among others that vary smoothly, such as amounts that are
 // often zero.
 import kde { Options }
-import ./plain { curve_of }
+import random
+import ./plain { Plain, curve_of, grid, random_counts }
 
 const sheather_jones = Options { bandwidth: :sheather_jones }
 
@@ -57,4 +58,49 @@ test "a pile can lie on a limit, which the rest keeps" {
 
 test "a pile with just one other value is left to the equation" {
   expect_width(List.filled(100, 0.0) + [1.0], sheather_jones, 0.00195206)
+}
+
+test "zeros below a hump and a cap on its top don't break it into false modes" (seed: Int) {
+  var rng = random.new(seed)
+  count = 100 + rng.below(400)
+  center = 10.0 + 30.0 * rng.float()
+  cap = center + 1.0 + 4.0 * rng.float()
+  amounts = hump(count, center).map(amount => min(amount, cap))
+  values = amounts + List.filled(11 + rng.below(2 * count), 0.0)
+  (lower, upper) = each((-F64.infinity(), F64.infinity()), (0.0, cap))
+  modes = curve_of(values, Options { ..sheather_jones, lower, upper }).modes()
+  expect modes[0].x.is_near(0.0, 0.01)
+
+  // Further down, a lone value in the tail can have a peak of its own, with or without piles.
+  expect 1 <= modes.count(mode => mode.x > center - 3.0) <= 2
+}
+
+test "counts with their total get the bandwidth of the values written out" (seed: Int) {
+  (model, total) = random_counts(seed)
+  var written = List<F64>()
+  for index, value in model.values {
+    written.grow_by(model.weights[index].to_int(0) else panic("a count is whole"), value)
+  }
+
+  options = Options { ..sheather_jones, lower: model.lower, upper: model.upper }
+  unit = each(1.0, 0.1, 1e300)
+  weights = model.weights.map(count => count * unit)
+  counted = curve_of(model.values, Options { ..options, weights, observations: total })
+  expect (counted.bandwidth / curve_of(written, options).bandwidth).is_near(1.0, 1e-7)
+}
+
+test "a pile keeps all of its weight in the curve" (seed: Int) {
+  (counts, total) = random_counts(seed)
+  curve = curve_of(counts.values, Options {
+    ..sheather_jones,
+    weights: counts.weights,
+    lower: counts.lower,
+    upper: counts.upper,
+    observations: total,
+  })
+
+  model = Plain { ..counts, bandwidth: curve.bandwidth }
+  for x in model.values + grid(0.0, 10.0, 20) {
+    expect curve.cumulative(x).is_near(model.cumulative(x), 1e-12)
+  }
 }

@@ -85,6 +85,18 @@ pub fn random_case(seed: Int) -> Plain {
   Plain { values, weights, bandwidth, lower, upper }
 }
 
+// Returns such a sample with counts for weights, and their total. Many counts are just enough to
+// make a pile, or just too few, alone or beside their neighbors.
+pub fn random_counts(seed: Int) -> (Plain, Int) {
+  var rng = random.new(seed), model = random_case(seed)
+  counts = model.values.map(_ => {
+    if rng.chance(0.7) { 1 + rng.below(2) } else { [3, 10, 11, 20, 21, 30, 49, 110][rng.below(8)] }
+  })
+
+  model.weights = counts.map(count => F64(count))
+  (model, counts.sum())
+}
+
 // Returns the ends of `steps` equal steps.
 pub fn grid(from: F64, to: F64, steps: Size) -> List<F64> {
   List.filled_by(steps + 1, index => from + (to - from) * F64(index) / F64(steps))

@@ -29,11 +29,7 @@ pub fn deviation(model: Plain, size: F64) -> F64 {
 
 pub fn spread(model: Plain, size: F64, normal_range: F64) -> F64 {
   // The quartiles count as equal if they're under a quarter of the way from one value to the next.
-  var distinct = List<F64>()
-  for index, value in model.values {
-    if model.weights[index] > 0.0 { distinct.push_unique(value) }
-  }
-
+  distinct = distinct_values(model)
   places = model.values.map(value => F64(distinct.count(other => other < value)))
   if quartile_distance(Plain { ..model, values: places }, size) < 0.249999 {
     return deviation(model, size)
@@ -58,6 +54,44 @@ fn quantile(model: Plain, size: F64, probability: F64) -> F64 {
   }
 
   mean
+}
+
+// Returns the model with no weight on its piles. A pile stands for more than 10 observations, and
+// for more than 10 times as many as each distinct value next to it.
+pub fn without_piles(model: Plain, size: F64) -> Plain {
+  distinct = distinct_values(model).sorted()
+  masses = distinct.map(value => weight_at(model, value))
+  var piles = List<F64>()
+  for place, mass in masses {
+    neighbors = [place - 1, place + 1].filter_map(next => masses.get(next))
+    if mass * size / model.weights.sum() > 10.0 and neighbors.all(other => mass > 10.0 * other) {
+      piles.push(distinct[place])
+    }
+  }
+
+  weights = List.filled_by(model.values.size, index => {
+    if piles.has(model.values[index]) { 0.0 } else { model.weights[index] }
+  })
+
+  Plain { ..model, weights }
+}
+
+fn weight_at(model: Plain, value: F64) -> F64 {
+  var sum = 0.0
+  for index, other in model.values {
+    if other == value { sum += model.weights[index] }
+  }
+
+  sum
+}
+
+pub fn distinct_values(model: Plain) -> List<F64> {
+  var distinct = List<F64>()
+  for index, value in model.values {
+    if model.weights[index] > 0.0 { distinct.push_unique(value) }
+  }
+
+  distinct
 }
 
 // Returns the right side of Sheather and Jones's equation for the model's bandwidth, which solves
