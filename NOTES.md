@@ -6,10 +6,6 @@
 - **Should a value outside the limits be dropped?** It's refused, since dropping or moving it would
   silently change the picture.
 - **How close to one is "within tolerance"?** It's taken to be 1e-9.
-- **Should Sheather-Jones resist heavy ties?** It follows the textbook, which takes a pile of equal
-  values for a spike. If a tenth of 10,000 values in a bell are zero, it finds about 100 modes, and
-  1,000 ratings from 1 to 5 get a bandwidth of 0.01. A floor under the bandwidth would stop that,
-  but would leave the formula. For now, README.md warns of it.
 - **Should values that differ only by rounding count as ties?** They don't, as in R. So if the
   middle half of a sample is a mix of `0.3` and `0.1 + 0.2`, the bandwidth is about 1e-17 and the
   curve is all needles. A tolerance would stop that, but would also merge close values that really
@@ -32,6 +28,10 @@
 6. If my sample has only one distinct value, I get a point mass and no bandwidth. Otherwise I never
    do.
 7. Bad input is refused with a true reason, and never turns into a curve.
+8. A pile never loses weight in my curve, and never makes the bandwidth narrower than the
+   Sheather-Jones equation's for the whole sample. A sample with no pile gets just that answer.
+9. Counts given as weights, with their total as the observations, get the same bandwidth as the
+   values written out.
 
 ## Other rules that a user would notice
 - A bump is taken as zero from about 9 bandwidths out, so the density is exactly zero far from every
@@ -51,6 +51,11 @@
   not from below the median gap between distinct values. If a sample is so even between two limits
   that there's no solution from there up to its range, the bandwidth is that range. Two solutions
   within 1% of each other can be missed.
+- A value stands for its share of the weight times the number of observations. It has to pass both
+  thresholds for a pile by a billionth, so that rounding can't make a pile of exactly 10.
+- Piles are found once. The rest keeps its weights and the limits, and stands for its share of the
+  observations, but at least 2. It's ignored if it has under two distinct values or would be refused
+  for its scale. A whole sample that the equation refuses for its scale stays refused.
 - A peak at a limit is a mode. A flat top is one mode, in its middle, or at the limit if it meets
   just one. A peak whose prominence is under 1e-10 isn't a mode.
 - Of two equally high peaks, the left one gets the full prominence. Peaks within about 1e-12 of each

@@ -34,10 +34,15 @@ demo/main.stet is a longer example, which draws its curve in the terminal.
 | `bandwidth` | `:silverman` | Silverman's rule is steady, but can run peaks together. `:sheather_jones` follows them more closely, and is the better one for counting modes. `:fixed(width)` sets the bump's standard deviation. |
 | `observations` | from the weights | How many independent observations the sample stands for. **If your weights are counts, pass their total,** or the curve will be too smooth. |
 
-With equal weights and no limits, the two rules follow the formulas of R's `bw.nrd0` and `bw.SJ`.
+With equal weights, no limits and no piles, the two rules follow the formulas of R's `bw.nrd0` and
+`bw.SJ`.
 
-**If many values are exactly equal,** as with ratings or a pile of zeros, Sheather-Jones can choose
-far too narrow a bump and show modes that aren't there. Use Silverman's rule or a fixed width.
+A *pile* is a value that stands for more than 10 observations, and for more than 10 times as many as
+each distinct value next to it, such as zero among amounts or the cap on a score. The textbook's
+Sheather-Jones would turn the whole curve into needles for it. So `:sheather_jones` also takes the
+smaller of its answer without the piles and Silverman's for the whole sample, and uses that if it's
+wider. A pile keeps all its weight in the curve. Silverman's rule and fixed widths take no notice of
+piles.
 
 `estimate` fails with a `Problem` that says why if the sample has no weight, a value isn't finite or
 is outside the limits, a weight is negative or isn't finite, an option makes no sense, or the curve
@@ -84,6 +89,8 @@ Proved for every call that returns:
   `Problem` is true of your input, at the index that it names.
 - A curve has the limits that you gave it, and your bandwidth if you fixed one. Its bandwidth is
   above zero.
+- The step that allows for piles never narrows the Sheather-Jones bandwidth, and leaves it exactly
+  as it is if it finds no pile. Finding piles, and how far they widen it, are only tested.
 
 Checked on every call, so that a bug in the package would panic and not give you a wrong answer.
 That these checks pass is only tested:
@@ -101,4 +108,6 @@ Only tested, mostly against a plain sum over every bump and reflection:
   chart's and a region's ends are finite.
 - Both bandwidth rules, against their textbook formulas, with and without weights, `observations`
   and each limit. That Sheather-Jones finds up to ten clusters in a large sample, with any limits.
+- That a pile keeps its weight in the curve, that zeros and a cap don't break a hump into false
+  modes, and that counts get the same bandwidth as the values written out.
 - That ordinary samples aren't refused for their scale, and that extreme ones cause no panic.

@@ -6,6 +6,7 @@ import ./src/bandwidth
 import ./src/curve
 import ./src/intervals
 import ./src/mixture { ScaleOutOfRange }
+import ./src/piles
 import ./src/problem
 import ./src/sample { Limits, Sample }
 
@@ -103,7 +104,7 @@ fn fit(values: [F64], weights: [F64], limits: Limits, options: Options) -> Curve
   size = options.observations.map(count => F64(count)) else bandwidth.effective_size(weights)
   chosen = match options.bandwidth {
     :silverman => bandwidth.silverman(sorted, size)
-    :sheather_jones => bandwidth.sheather_jones(sorted, limits, size)
+    :sheather_jones => piles.sheather_jones(sorted, limits, size)
     :fixed(width) => width
   }
 

@@ -46,9 +46,11 @@ fn main() {
   heavy_tails = bell.map(value => value / rng.normal())
   weights = bell.map(_ => rng.normal().exp())
   even = List.filled_by(count, index => F64(index))
+  amounts = bell.map(value => if rng.chance(0.6) { 0.0 } else { 100.0 + 20.0 * value })
 
   run("bell", bell, Options {})
   run("bell, Sheather-Jones", bell, Options { bandwidth: :sheather_jones })
+  run("mostly zeros, Sheather-Jones", amounts, Options { bandwidth: :sheather_jones })
   run("weighted durations", bell.map(value => value.exp()), Options { weights, lower: 0.0 })
   run("heavy tails, Sheather-Jones", heavy_tails, Options { bandwidth: :sheather_jones })
   run("even between limits, Sheather-Jones", even.map(_ => rng.float()), Options {
