@@ -1,6 +1,8 @@
 // Values that were meant to be equal often differ by a rounding error.
 import kde { Bandwidth, Options }
-import ./plain { curve_of }
+import random
+import ./plain { Plain, curve_of }
+import ./textbook
 
 test "quartiles that differ only by rounding count as equal" {
   (bandwidth, expected) = each((Bandwidth.silverman, 0.124272), (:sheather_jones, 0.0252656))
@@ -30,4 +32,45 @@ test "quartiles still count if they're close beside only their size, or only the
 test "two values that differ only by rounding aren't a point mass" {
   options = Options { bandwidth: each(Bandwidth.silverman, :sheather_jones) }
   expect kde.estimate([0.3, 0.1 + 0.2], options) is :smooth(_)
+}
+
+test "rounding errors in the middle of a sample change neither rule's bandwidth" (seed: Int) {
+  var rng = random.new(seed)
+  common = each(1.0, -1.0) * F64.pow(10.0, 400.0 * rng.float() - 200.0)
+
+  // Ten copies are too few for a pile, and enough to hold both quartiles.
+  others = List.filled_by(1 + rng.below(3), _ => common * (1.0 + rng.normal()))
+  exact = others + List.filled(10, common)
+  rounded = others + List.filled_by(10, _ => common * (1.0 + 1e-15 * rng.normal()))
+  options = Options { bandwidth: each(Bandwidth.silverman, :sheather_jones) }
+  ratio = curve_of(rounded, options).bandwidth / curve_of(exact, options).bandwidth
+  expect ratio.is_near(1.0, 1e-6)
+}
+
+test "close quartiles count as equal just when they're under both thresholds" (seed: Int) {
+  var rng = random.new(seed)
+  center = each(1.0, -1.0) * F64.pow(10.0, 20.0 * rng.float() - 10.0)
+
+  // Each of these is within a factor of 30 of where its threshold lies.
+  width = center * F64.pow(10.0, 3.0 * rng.float() - 10.5)
+  outlier = center + width * F64.pow(10.0, 3.0 * rng.float() + 5.0)
+  values = List.filled_by(8 + rng.below(8), _ => center + width * rng.normal()) + [outlier]
+  weights = values.map(_ => 1.0 + rng.float())
+  observations = each(none, some(500))
+  size = textbook.size_of(weights, observations)
+  spread = textbook.spread(Plain { values, weights, bandwidth: 1.0 }, size, 1.34)
+  chosen = curve_of(values, Options { weights, observations }).bandwidth
+  expect (chosen / (0.9 * spread * size.pow(-0.2))).is_near(1.0, 1e-9)
+}
+
+test "a wild outlier next to a quartile doesn't make it count as large" {
+  (wild, unit) = (each(1e100, -1e100), each(1.0, 0.1, 0.7))
+  count = F64(each(1..30))
+  options = Options {
+    weights: [count * unit, 2.0 * count * unit, (count + 1.0) * unit],
+    observations: (4.0 * count + 1.0).to_int(),
+  }
+
+  expected = 0.9 / 1.34 * (4.0 * count + 1.0).pow(-0.2)
+  expect curve_of([wild, wild.sign(), 0.0], options).bandwidth.is_near(expected, 1e-9)
 }

@@ -35,11 +35,21 @@ pub fn spread(model: Plain, size: F64, normal_range: F64) -> F64 {
     return deviation(model, size)
   }
 
-  min(deviation(model, size), quartile_distance(model, size) / normal_range)
+  // They also do if they're close beside both their own size and the standard deviation.
+  distance = quartile_distance(model, size)
+  larger = max(quantile(model, size, 0.25).abs(), quantile(model, size, 0.75).abs())
+  if distance < larger / 1e9 and distance < deviation(model, size) / 1e6 {
+    return deviation(model, size)
+  }
+
+  min(deviation(model, size), distance / normal_range)
 }
 
+// The values are moved toward zero first, so that close quartiles keep their digits.
 fn quartile_distance(model: Plain, size: F64) -> F64 {
-  quantile(model, size, 0.75) - quantile(model, size, 0.25)
+  lower = quantile(model, size, 0.25)
+  moved = Plain { ..model, values: model.values.map(value => value - lower) }
+  quantile(moved, size, 0.75) - quantile(moved, size, 0.25)
 }
 
 // Lays the sorted values along a line of length `size`, each as long as its share of the weight,
