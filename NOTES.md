@@ -6,10 +6,6 @@
 - **Should a value outside the limits be dropped?** It's refused, since dropping or moving it would
   silently change the picture.
 - **How close to one is "within tolerance"?** It's taken to be 1e-9.
-- **Should values that differ only by rounding count as ties?** They don't, as in R. So if the
-  middle half of a sample is a mix of `0.3` and `0.1 + 0.2`, the bandwidth is about 1e-17 and the
-  curve is all needles. A tolerance would stop that, but would also merge close values that really
-  differ.
 - **Should Sheather-Jones look harder for a long row of evenly spaced clusters?** It finds 10
   clusters of 100 values, but smooths 10 of 30, or 24 of 100, into a plateau. Between two limits it
   can also flatten 5 or more clusters that are exact copies of each other, as made-up data can be.
@@ -44,7 +40,10 @@
 - By default, weights count as Kish's effective number of observations, and never as fewer than 2.
   With two distinct values, an `observations` under 2 is refused.
 - If the quartiles are equal, both bandwidth rules go by the standard deviation alone. Weighted
-  quartiles count as equal if they're under a quarter of the way from one value to the next.
+  quartiles count as equal if they're under a quarter of the way from one value to the next. Any
+  quartiles do if their distance is both under a billionth of the larger of their absolute values
+  and under a millionth of the standard deviation.
+- Nothing else treats close values as equal. They're distinct for piles and for point masses.
 - Sheather-Jones allows for the limits, and Silverman's rule ignores them.
 - The Sheather-Jones equation can have several solutions, and the search goes outward from about
   Silverman's width. With a limit, it starts from its answer without limits if that's narrower, but

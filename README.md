@@ -35,7 +35,8 @@ demo/main.stet is a longer example, which draws its curve in the terminal.
 | `observations` | from the weights | How many independent observations the sample stands for. **If your weights are counts, pass their total,** or the curve will be too smooth. |
 
 With equal weights, no limits and no piles, the two rules follow the formulas of R's `bw.nrd0` and
-`bw.SJ`.
+`bw.SJ`, except that quartiles which differ only by a rounding error count as equal. The rules then
+go by the standard deviation alone.
 
 A *pile* is a value that stands for more than 10 observations, and for more than 10 times as many as
 each distinct value next to it, such as zero among amounts or the cap on a score. The textbook's
@@ -110,4 +111,5 @@ Only tested, mostly against a plain sum over every bump and reflection:
   and each limit. That Sheather-Jones finds up to ten clusters in a large sample, with any limits.
 - That a pile keeps its weight in the curve, that zeros and a cap don't break a hump into false
   modes, and that counts get the same bandwidth as the values written out.
+- That quartiles which differ only by rounding count as equal, and that other close ones don't.
 - That ordinary samples aren't refused for their scale, and that extreme ones cause no panic.

@@ -131,10 +131,24 @@ fn median_gap(sample: Sample) -> F64 {
 // interquartile range of the standard normal, which each rule rounds in its own way.
 fn spread(sample: Sample, size: F64, normal_range: F64) -> F64 {
   deviation = standard_deviation(sample, size)
-  robust = interquartile_range(sample, size) / normal_range
+  quartiles = quartiles_of(sample, size)
+  robust = quartiles.distance / normal_range
 
-  // The quartiles are equal when most of the weight is on one value.
-  if robust > 0.0 { min(deviation, robust) } else { deviation }
+  // The quartiles are equal when most of the weight is on one value, give or take a rounding error.
+  if robust > 0.0 and not quartiles.differ_by_rounding(deviation) {
+    min(deviation, robust)
+  } else {
+    deviation
+  }
+}
+
+type Quartiles { lower: F64, distance: F64 }
+
+// It takes both tests, since the first alone would catch timestamps, and the second any sample that
+// has a wild outlier.
+fn Quartiles.differ_by_rounding(self, deviation: F64) -> Bool {
+  magnitude = max(@lower.abs(), (@lower + @distance).abs())
+  @distance < 1e-9 * magnitude and @distance < 1e-6 * deviation
 }
 
 fn standard_deviation(sample: Sample, size: F64) -> F64 {
@@ -147,22 +161,28 @@ fn standard_deviation(sample: Sample, size: F64) -> F64 {
   range * (variance * size / (size - 1.0)).sqrt()
 }
 
-// Adds up the part of each gap between values that lies between the quartiles.
-fn interquartile_range(sample: Sample, size: F64) -> F64 {
-  var weight_below = 0.0, range = 0.0, gaps_spanned = 0.0
+// Adds up the part of each gap between values that lies between the quartiles. The lower one is
+// measured from the first such gap, since from a far outlier it would be lost to rounding.
+fn quartiles_of(sample: Sample, size: F64) -> Quartiles {
+  var weight_below = 0.0, lower = 0.0, distance = 0.0, gaps_spanned = 0.0
   for index in 1..sample.observations.size {
-    weight_below += sample.observations[index - 1].weight
+    previous = sample.observations[index - 1]
+    weight_below += previous.weight
     rank = weight_below * (size / sample.total_weight)
-    share = share_of_gap_below(0.75, rank, size) - share_of_gap_below(0.25, rank, size)
+    share_below = share_of_gap_below(0.25, rank, size)
+    share = share_of_gap_below(0.75, rank, size) - share_below
     if share > rank_error {
-      range += share * (sample.observations[index].value - sample.observations[index - 1].value)
+      gap = sample.observations[index].value - previous.value
+      if gaps_spanned == 0.0 { lower = previous.value }
+      lower += share_below * gap
+      distance += share * gap
       gaps_spanned += share
     }
   }
 
   // Without weights, quartiles that differ are at least a quarter of a gap apart. Weights can put
   // them any sliver apart, which would make the bandwidth tiny, so those count as equal.
-  if gaps_spanned < 0.25 - rank_error { 0.0 } else { range }
+  Quartiles { lower, distance: if gaps_spanned < 0.25 - rank_error { 0.0 } else { distance } }
 }
 
 // Returns how much of a gap between two values lies below a quantile, given that `rank` of the
