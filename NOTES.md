@@ -1,23 +1,11 @@
 # Notes
 
-## Open questions
-- **Are weights relative, or are they counts?** SPEC.md doesn't say. They're taken as relative, so
-  scaling them all changes nothing. A caller with counts also passes their total as `observations`.
-- **Should a value outside the limits be dropped?** It's refused, since dropping or moving it would
-  silently change the picture.
-- **How close to one is "within tolerance"?** It's taken to be 1e-9.
-- **Should Sheather-Jones look harder for a long row of evenly spaced clusters?** It finds 10
-  clusters of 100 values, but smooths 10 of 30, or 24 of 100, into a plateau. Between two limits it
-  can also flatten 5 or more clusters that are exact copies of each other, as made-up data can be.
-  Taking the narrowest solution might find more of them, but would be slower, and could give another
-  answer than R's.
-
 ## Rules that must always hold
 1. My curve never dips below zero, and is never NaN, wherever I read its density.
 2. Nothing shows up outside my limits: the density there is exactly zero, and no mode, region or
    point of a chart lies there.
-3. No probability is lost or invented. The density integrates to one, even when the bumps are wider
-   than the limits, and the cumulative probability is its integral.
+3. No probability is lost or invented. The density integrates to one within 1e-9, even when the
+   bumps are wider than the limits, and the cumulative probability is its integral.
 4. A region holds the probability that I asked for and is no wider than it has to be. Its intervals
    are sorted and disjoint.
 5. The modes are the curve's real peaks. Rounding noise never adds one.

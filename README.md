@@ -49,6 +49,20 @@ piles.
 is outside the limits, a weight is negative or isn't finite, an option makes no sense, or the curve
 is too wide or too narrow for 64-bit floats.
 
+## Where an automatic bandwidth goes wrong
+
+- **Long rows of clusters can be smoothed over.** Sheather-Jones finds 10 evenly spaced clusters of
+  100 values, but makes a plateau of 24. Between two limits it can flatten as few as 5. Fix a width
+  that's well under their spacing, such as a fifth of it.
+- **Coarsely rounded data can get a mode at each step,** by either rule, as 100,000 heights in whole
+  inches do. It can't be told from values that really are discrete. A fixed width of half the step
+  or more helps.
+- **Larger rounding errors, and piles whose copies differ by rounding, still give needles.** The
+  differences between timestamps near 1.7e9 have such errors. Round the values first.
+- **A pile in the middle with just under half of the weight still gives false modes.** It pulls the
+  quartiles together, which narrows Silverman's rule, and Sheather-Jones is widened no further than
+  that. Estimate the sample without the pile, and pass that curve's bandwidth as a fixed width.
+
 ## A curve
 
 | Call | Result |

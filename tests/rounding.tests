@@ -74,3 +74,10 @@ test "a wild outlier next to a quartile doesn't make it count as large" {
   expected = 0.9 / 1.34 * (4.0 * count + 1.0).pow(-0.2)
   expect curve_of([wild, wild.sign(), 0.0], options).bandwidth.is_near(expected, 1e-9)
 }
+
+test "a fixed width of half the step smooths values that were rounded to whole steps" {
+  var rng = random.new(1)
+  heights = List.filled_by(100_000, _ => (67.0 + 3.0 * rng.normal()).round())
+  expect curve_of(heights, Options {}).modes(0.05).size > 10
+  expect curve_of(heights, Options { bandwidth: :fixed(0.5) }).modes(0.05).size == 1
+}
