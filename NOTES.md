@@ -1,13 +1,17 @@
 # Notes
 
 ## Rules that must always hold
+These hold on every scale. On the log scales, u is ln(x + shift).
+
 1. My curve never dips below zero, and is never NaN, wherever I read its density.
 2. Nothing shows up outside my limits: the density there is exactly zero, and no mode, region or
-   point of a chart lies there.
+   point of a chart lies there. On a log scale, none lies below -shift either, and the density and
+   the cumulative probability are exactly zero at and below it.
 3. No probability is lost or invented. The density integrates to one within 1e-9, even when the
-   bumps are wider than the limits, and the cumulative probability is its integral.
-4. A region holds the probability that I asked for and is no wider than it has to be. Its intervals
-   are sorted and disjoint.
+   bumps are wider than the limits, and the cumulative probability is its integral. On log axis,
+   that's over u.
+4. A region holds the probability that I asked for and is no wider than it has to be, in x, or in u
+   on log axis. Its intervals are sorted and disjoint.
 5. The modes are the curve's real peaks. Rounding noise never adds one.
 6. If my sample has only one distinct value, I get a point mass and no bandwidth. Otherwise I never
    do.
@@ -16,10 +20,16 @@
    Sheather-Jones equation's for the whole sample. A sample with no pile gets just that answer.
 9. Counts given as weights, with their total as the observations, get the same bandwidth as the
    values written out.
+10. On a log scale, my unit doesn't matter. Multiplying values, limits and shift by one factor
+    multiplies every position by it, and leaves the bandwidth, prominences and probabilities alone,
+    up to rounding.
+11. A quantile is finite and within my limits, and a larger probability never gives a smaller one.
 
 ## Other rules that a user would notice
 - A bump is taken as zero from about 9 bandwidths out, so the density is exactly zero far from every
-  value, and the region for a probability of 1 is finite. The region for 0 has no intervals.
+  value, and the region for a probability of 1 is finite. The region for 0 has no intervals. On log,
+  a bump of width h reaches 9 + 2h bandwidths down, where its density per unit of x is as low as it
+  is 9 up. So the two log scales differ in their quantile of 0, and by rounding in `cumulative`.
 - A value whose weight is zero doesn't count as distinct, but still has to be finite and within the
   limits.
 - A weight under about 1e-323 of the largest adds no spread. So if all other values are that light,
@@ -30,8 +40,14 @@
 - If the quartiles are equal, both bandwidth rules go by the standard deviation alone. Weighted
   quartiles count as equal if they're under a quarter of the way from one value to the next. Any
   quartiles do if their distance is both under a billionth of the larger of their absolute values
-  and under a millionth of the standard deviation.
-- Nothing else treats close values as equal. They're distinct for piles and for point masses.
+  and under a millionth of the standard deviation. For quartiles of u, the first is just a billionth.
+- Nothing else treats close values as equal. They're distinct for piles and for point masses, even
+  if their logarithms round alike.
+- A shift other than 0 on the plain scale is refused as a bad shift, and not ignored.
+- Bad values, weights and limits are reported first, a sample with no weight included. Then come a
+  bad fixed bandwidth, a bad shift, and the first value at or below -shift.
+- Both log scales choose the same bandwidth. The rules see only u, so pilot curves and the rest of a
+  sample with piles needn't fit among the floats in x.
 - Sheather-Jones allows for the limits, and Silverman's rule ignores them.
 - The Sheather-Jones equation can have several solutions, and the search goes outward from about
   Silverman's width. With a limit, it starts from its answer without limits if that's narrower, but
@@ -44,7 +60,8 @@
   observations, but at least 2. It's ignored if it has under two distinct values or would be refused
   for its scale. A whole sample that the equation refuses for its scale stays refused.
 - A peak at a limit is a mode. A flat top is one mode, in its middle, or at the limit if it meets
-  just one. A peak whose prominence is under 1e-10 isn't a mode.
+  just one. A peak whose prominence is under 1e-10 isn't a mode. On log, that can leave out a
+  cluster that's ten powers of ten above another, though regions still take it in.
 - Of two equally high peaks, the left one gets the full prominence. Peaks within about 1e-12 of each
   other's height count as equal, and are given the same density.
 - A region's ends are rounded outward. So where the floats are coarse beside the bandwidth, it can
@@ -52,4 +69,5 @@
 - Every end of a region and every point of a chart is finite. So a sample that has the largest
   float, or its negative, is refused for its scale unless there's a limit on that side.
 - The cumulative probability can step back by a rounding error between two very close arguments.
+- In a gap between clusters, a quantile can be at either end of the gap, as rounding has it.
 - `density` and `cumulative` of NaN are NaN.
