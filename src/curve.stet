@@ -15,6 +15,9 @@ const chart_margin = 4.0
 // Points on a chart are at most this many bandwidths apart, wherever the curve isn't zero.
 const chart_step = 0.125
 
+// This many halvings find any one float among them all.
+const float_bits = 64
+
 pub type Curve {
   // The standard deviation of each bump.
   pub readonly bandwidth: F64,
@@ -75,6 +78,55 @@ pub fn Curve.cumulative(self, x: F64) -> F64 {
 
   // Rounding can leave a sum just outside the range of a probability.
   probability.clamp(0.0, 1.0)
+}
+
+// Returns the value at which the cumulative probability reaches the given one. The quantiles of 0
+// and 1 are the outer ends of the region for a probability of 1.
+pub fn Curve.quantile(self, probability: Share) -> F64 {
+  claim result.is_finite() and @lower <= result <= @upper
+
+  whole = @extent()
+  if probability == 0.0 { return whole.low }
+  if probability == 1.0 { return whole.high }
+
+  @first_to_reach(probability, whole.low, whole.high, float_bits)
+}
+
+// The cumulative probability can step back by a rounding error, so a search that interpolated could
+// put two close quantiles out of order. This one tries the same values for any two probabilities,
+// until one of them sends the smaller left and the larger right.
+fn Curve.first_to_reach(self, probability: Share, low: F64, high: F64, halvings: Size) -> F64 {
+  require low <= high
+
+  claim low <= result <= high
+
+  middle = middle_float(low, high)
+  if halvings == 0 or not (low < middle < high) { return high }
+
+  if @cumulative(middle) >= probability {
+    @first_to_reach(probability, low, middle, halvings - 1)
+  } else {
+    @first_to_reach(probability, middle, high, halvings - 1)
+  }
+}
+
+// Returns the float that has as many others on each side of it.
+fn middle_float(low: F64, high: F64) -> F64 {
+  F64.from_ordered_bits(u64((i128(low.ordered_bits()) + i128(high.ordered_bits())) / 2))
+}
+
+// Returns the outer ends of the region for a probability of 1, without finding the rest of it.
+fn Curve.extent(self) -> Interval {
+  claim result.low.is_finite() and result.high.is_finite()
+  claim @lower <= result.low and result.high <= @upper
+
+  first = @mixture.islands.first_where(densest.has_height) else panic("a mixture has weight")
+  last = @mixture.islands.last_where(densest.has_height) else panic("a mixture has weight")
+  low = @enclosing(first, first.start, first.end).low
+  high = @enclosing(last, last.start, last.end).high
+  if not (low.is_finite() and high.is_finite()) { panic("a mixture has finite ends") }
+
+  Interval { low, high }
 }
 
 // Returns points to join with lines, from left to right. They skip the gaps in the sample, so

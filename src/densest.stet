@@ -49,6 +49,13 @@ pub fn part(mixture: Mixture, share: F64) -> Part {
   Part { level: level_at(top, deep), stretches: blend(inner, outer, progress) }
 }
 
+// Says whether an island is in the part that has all of the weight. It isn't if it's so light that
+// its height underflows. Only an island that's close to that needs a scan.
+pub fn has_height(island: Island) -> Bool {
+  island.height(0.0) >= F64.smallest_normal()
+    or hills.find(island).any(hill => hill.peak.height > 0.0)
+}
+
 fn level_at(top: F64, depth: F64) -> F64 { top * (-0.5 * depth * depth).exp() }
 
 // Returns a stretch for each hill. It has no length if the hill doesn't rise above the level.

@@ -2,6 +2,7 @@
 import kde { Bandwidth, Curve, Options }
 import random
 import ./plain { curve_of }
+import ./quantiles { expect_quantiles }
 
 const awkward: List<F64> = [
   0.0, 5e-324, 1e-310, 3e-308, 1e-300, 1e-17, 0.3, 0.30000000000000004, 1.0, 1.0000000000000002,
@@ -33,6 +34,7 @@ fn expect_rules(curve: Curve, values: [F64], probability: F64) {
   }
 
   expect held >= probability - 1e-9
+  expect_quantiles(curve, [5e-324, 0.25, probability, 1.0 - 1e-16])
 }
 
 fn pick(edit rng: random.Rng) -> F64 { awkward[rng.below(awkward.size)] }

@@ -114,3 +114,11 @@ pub fn integral(curve: Curve, from: F64, to: F64, steps: Size) -> F64 {
 
   sum
 }
+
+// The owner's cases give their numbers to a relative 1e-5.
+pub fn expect_close(found: [F64], expected: [F64], tolerance: F64 = 1e-5) {
+  expect found.size == expected.size
+  for index, number in expected {
+    expect found[index].is_near(number, tolerance * number.abs())
+  }
+}

@@ -1,0 +1,57 @@
+import kde { Curve, Options }
+import ./plain { curve_of, expect_close, grid, random_case }
+
+const unit_bumps = Options { bandwidth: :fixed(1.0) }
+
+// Checks some quantiles, and those of 0 and 1, against the curve's other answers.
+pub fn expect_quantiles(curve: Curve, probabilities: [F64]) {
+  whole = curve.highest_density_region(1.0).intervals
+  expect curve.quantile(0.0) == whole[0].low and curve.quantile(1.0) == whole[whole.size - 1].high
+
+  var previous = curve.lower
+  for probability in [0.0] + probabilities.sorted() + [1.0] {
+    x = curve.quantile(probability)
+    expect x.is_finite() and previous <= x <= curve.upper
+    expect curve.cumulative(x).is_near(probability, 1e-9)
+      or curve.cumulative(x.nextafter(-F64.infinity())) < probability <= curve.cumulative(x)
+    previous = x
+  }
+}
+
+test "quantiles allow for weights and a limit" {
+  curve = curve_of([0.0, 10.0], Options { ..unit_bumps, weights: [3.0, 1.0], lower: 0.0 })
+  quantiles = [0.0, 0.375, 0.5, 0.875, 0.99].map(probability => curve.quantile(probability))
+  expect_close(quantiles, [0.0, 0.674490, 0.967422, 10.0, 11.7507])
+}
+
+test "a quantile has its probability below it, by a plain sum of bumps" (seed: Int) {
+  model = random_case(seed)
+  curve = model.curve()
+  probabilities = grid(0.0, 1.0, 16) + [1e-8, 1.0 - 1e-8]
+  expect_quantiles(curve, probabilities)
+  for probability in probabilities {
+    expect model.cumulative(curve.quantile(probability)).is_near(probability, 1e-12)
+  }
+}
+
+test "probabilities that are neighboring floats get quantiles in order" (seed: Int) {
+  first = F64.ordered_bits(each(1e-16, 0.3, 1.0 - 4e-15))
+  neighbors = List.filled_by(30, step => F64.from_ordered_bits(first + u64(step)))
+  expect_quantiles(random_case(seed).curve(), neighbors)
+}
+
+test "a quantile between two clusters is in their gap" {
+  expect 7.0 < curve_of([0.0, 100.0], unit_bumps).quantile(0.5) < 93.0
+}
+
+test "where a bump falls between floats, a quantile is the first that reaches its probability" {
+  curve = curve_of([0.0, 1e300], unit_bumps)
+  expect curve.quantile(each(0.51, 0.74)) == 1e300
+  expect curve.quantile(each(0.76, 1.0)) == F64.nextafter(1e300, F64.infinity())
+}
+
+test "the outer quantiles are the whole region's ends, however light the outer values are" {
+  light = each(1.0, 1e-30, 1e-310, 1e-323, 5e-324)
+  curve = curve_of([-100.0, 0.0, 100.0], Options { ..unit_bumps, weights: [light, 1.0, light] })
+  expect_quantiles(curve, [5e-324, 1e-300, 1.0 - 1e-16])
+}
