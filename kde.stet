@@ -2,6 +2,7 @@
 
 pub module
 
+import ./src/axis { Axis }
 import ./src/bandwidth
 import ./src/curve
 import ./src/intervals
@@ -17,6 +18,7 @@ pub type Region = curve.Region
 pub type Interval = intervals.Interval
 pub type Share = curve.Share
 pub type Problem = problem.Problem
+pub type Scale = axis.Scale
 
 // How to choose the standard deviation of the bump that's spread over each value.
 pub type Bandwidth =
@@ -39,6 +41,13 @@ pub data Options {
   // bandwidth. If the weights are counts, pass their total. By default, it's worked out from how
   // uneven the weights are.
   observations: Int? = none,
+
+  // A log scale spreads the bumps over u = ln(x + shift), which suits skewed data. Bandwidths are
+  // then in units of u, and all other positions are still in the values' own.
+  scale: Scale = :plain,
+
+  // This lets a sample on a log scale have zeros. The plain scale has no shift.
+  shift: F64 = 0.0,
 }
 
 // A sample with one distinct value has no spread to smooth, so it gets no curve and no bandwidth.
@@ -48,6 +57,8 @@ pub type Estimate = point_mass(F64) | smooth(Curve)
 pub fn estimate(values: [F64], options: Options = Options {}) -> Estimate fails Problem {
   spec masses = options.weights else values.map(_ => 1.0)
   spec is_valid = sample.is_valid(values, masses, options.lower, options.upper)
+    and has_usable_shift(options)
+    and every value in values { not lacks_logarithm(value, options) }
 
   claim if succeeds { is_valid and has_usable_bandwidth(options) }
   claim if succeeds {
@@ -55,6 +66,7 @@ pub fn estimate(values: [F64], options: Options = Options {}) -> Estimate fails 
       :point_mass(only) => sample.has_all_weight(only, values, masses)
       :smooth(made) => identical(made.lower, options.lower)
         and identical(made.upper, options.upper)
+        and made.floor == if options.scale == :plain { -F64.infinity() } else { -options.shift }
         and every only: F64 { not sample.has_all_weight(only, values, masses) }
     }
   }
@@ -71,8 +83,15 @@ pub fn estimate(values: [F64], options: Options = Options {}) -> Estimate fails 
       :bad_bandwidth => not has_usable_bandwidth(options)
       :too_few_observations => options.observations is some(count) and count < 2
       :scale_out_of_range => is_valid
+      :bad_shift => not has_usable_shift(options)
+      :no_logarithm(i) => 0 <= i < values.size and lacks_logarithm(values[i], options)
       else => sample.is_at_fault(problem, values, masses, options.lower, options.upper)
     }
+  }
+
+  // Bad values, weights and limits are reported before anything about the shift.
+  claim if fails :bad_shift or fails :no_logarithm(_) {
+    sample.is_valid(values, masses, options.lower, options.upper)
   }
 
   // Sound input is only ever refused for its scale, and a point mass not even for that.
@@ -91,6 +110,7 @@ pub fn estimate(values: [F64], options: Options = Options {}) -> Estimate fails 
     fail :bad_bandwidth
   }
 
+  check_shift(values, options)
   if sample.only_value(values, weights) is some(value) { return :point_mass(value) }
   if options.observations is some(count) and count < 2 { fail :too_few_observations }
 
@@ -99,18 +119,46 @@ pub fn estimate(values: [F64], options: Options = Options {}) -> Estimate fails 
   })
 }
 
+fn check_shift(values: [F64], options: Options) fails Problem {
+  if not (options.shift.is_finite() and options.shift >= 0.0) { fail :bad_shift }
+
+  if options.scale == :plain {
+    if options.shift != 0.0 { fail :bad_shift }
+  } else if values.find_where(value => value <= -options.shift) is some(index) {
+    fail :no_logarithm(index)
+  }
+}
+
 fn fit(values: [F64], weights: [F64], limits: Limits, options: Options) -> Curve {
   sorted = Sample(values, weights)
   size = options.observations.map(count => F64(count)) else bandwidth.effective_size(weights)
-  chosen = match options.bandwidth {
+  along = Axis { scale: options.scale, shift: options.shift }
+  chosen = if along.is_logged() {
+    (logged, logged_limits) = sorted.logged(limits, along)
+    choose(options.bandwidth, logged, logged_limits, size)
+  } else {
+    choose(options.bandwidth, sorted, limits, size)
+  }
+
+  curve.new(sorted, limits, chosen, along)
+}
+
+fn choose(rule: Bandwidth, sorted: Sample, limits: Limits, size: F64) -> F64 {
+  match rule {
     :silverman => bandwidth.silverman(sorted, size)
     :sheather_jones => piles.sheather_jones(sorted, limits, size)
     :fixed(width) => width
   }
-
-  curve.new(sorted, limits, chosen)
 }
 
 spec fn has_usable_bandwidth(options: Options) -> Bool {
   if options.bandwidth is :fixed(width) { 0.0 < width < F64.infinity() } else { true }
+}
+
+spec fn has_usable_shift(options: Options) -> Bool {
+  if options.scale == :plain { options.shift == 0.0 } else { 0.0 <= options.shift < F64.infinity() }
+}
+
+spec fn lacks_logarithm(value: F64, options: Options) -> Bool {
+  options.scale != :plain and value <= -options.shift
 }

@@ -135,7 +135,7 @@ fn spread(sample: Sample, size: F64, normal_range: F64) -> F64 {
   robust = quartiles.distance / normal_range
 
   // The quartiles are equal when most of the weight is on one value, give or take a rounding error.
-  if robust > 0.0 and not quartiles.differ_by_rounding(deviation) {
+  if robust > 0.0 and not quartiles.differ_by_rounding(deviation, sample.is_logged) {
     min(deviation, robust)
   } else {
     deviation
@@ -145,9 +145,9 @@ fn spread(sample: Sample, size: F64, normal_range: F64) -> F64 {
 type Quartiles { lower: F64, distance: F64 }
 
 // It takes both tests, since the first alone would catch timestamps, and the second any sample that
-// has a wild outlier.
-fn Quartiles.differ_by_rounding(self, deviation: F64) -> Bool {
-  magnitude = max(@lower.abs(), (@lower + @distance).abs())
+// has a wild outlier. A distance between logarithms is already a share of the values' size.
+fn Quartiles.differ_by_rounding(self, deviation: F64, are_logged: Bool) -> Bool {
+  magnitude = if are_logged { 1.0 } else { max(@lower.abs(), (@lower + @distance).abs()) }
   @distance < 1e-9 * magnitude and @distance < 1e-6 * deviation
 }
 

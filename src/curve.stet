@@ -1,4 +1,5 @@
 // A smooth density, and the questions that a caller can ask of it.
+import ./axis { Axis }
 import ./densest { Stretch }
 import ./grid
 import ./hills { Hill }
@@ -23,8 +24,11 @@ pub type Curve {
   pub readonly bandwidth: F64,
   pub readonly lower: F64,
   pub readonly upper: F64,
+
+  // The curve has nothing at or below this. It's -shift on a log scale, and -infinity on the plain.
+  pub readonly floor: F64,
   mixture: Mixture,
-} where lower <= upper
+} where lower <= upper and floor < upper
 
 pub type Share = F64 where 0.0 <= it <= 1.0
 
@@ -38,28 +42,40 @@ pub data Region { intervals: List<Interval>, threshold: F64 }
 pub data Point { x: F64, density: F64 }
 
 // This isn't a method, since the package's users can call those.
-pub fn new(sample: Sample, limits: Limits, bandwidth: F64) -> Curve fails ScaleOutOfRange {
+pub fn new(sample: Sample, limits: Limits, bandwidth: F64, axis: Axis) -> Curve
+    fails ScaleOutOfRange {
   claim if succeeds {
     identical(result.lower, limits.lower) and identical(result.upper, limits.upper)
   }
 
   claim if succeeds { result.bandwidth == bandwidth and bandwidth > 0.0 }
+  claim if succeeds { result.floor == axis.floor() }
 
-  Curve {
+  made = Curve {
     bandwidth,
     lower: limits.lower,
     upper: limits.upper,
-    mixture: Mixture(sample, limits, bandwidth),
+    floor: axis.floor(),
+    mixture: Mixture(sample, limits, bandwidth, axis),
   }
+
+  // Otherwise a visible part of the curve would lie between the floor and the first float above it.
+  first = made.mixture.islands[0]
+  if made.enclosing(first, chart_start(first), first.end).low <= made.floor {
+    fail ScaleOutOfRange {}
+  }
+
+  made
 }
 
-// Returns the probability per unit of x. A NaN gives NaN.
+// Returns the probability per unit of x, or on :log_axis, per unit of ln(x + shift). A NaN
+// gives NaN.
 pub fn Curve.density(self, x: F64) -> F64 {
   claim if x.is_nan() { result.is_nan() } else { is_density(result) }
-  claim if x < @lower or x > @upper { result == 0.0 }
+  claim if x < @lower or x > @upper or x <= @floor { result == 0.0 }
 
   if x.is_nan() { return x }
-  if x < @lower or x > @upper { return 0.0 }
+  if x < @lower or x > @upper or x <= @floor { return 0.0 }
 
   @mixture.density(x)
 }
@@ -67,10 +83,10 @@ pub fn Curve.density(self, x: F64) -> F64 {
 // Returns the probability of a value that's at most x. A NaN gives NaN.
 pub fn Curve.cumulative(self, x: F64) -> F64 {
   claim if x.is_nan() { result.is_nan() } else { 0.0 <= result <= 1.0 }
-  claim if x <= @lower { result == 0.0 } else if x >= @upper { result == 1.0 }
+  claim if x <= @lower or x <= @floor { result == 0.0 } else if x >= @upper { result == 1.0 }
 
   if x.is_nan() { return x }
-  if x <= @lower { return 0.0 }
+  if x <= @lower or x <= @floor { return 0.0 }
   if x >= @upper { return 1.0 }
 
   probability = @mixture.cumulative(x)
@@ -83,7 +99,7 @@ pub fn Curve.cumulative(self, x: F64) -> F64 {
 // Returns the value at which the cumulative probability reaches the given one. The quantiles of 0
 // and 1 are the outer ends of the region for a probability of 1.
 pub fn Curve.quantile(self, probability: Share) -> F64 {
-  claim result.is_finite() and @lower <= result <= @upper
+  claim result.is_finite() and @least() <= result <= @upper
 
   whole = @extent()
   if probability == 0.0 { return whole.low }
@@ -118,7 +134,7 @@ fn middle_float(low: F64, high: F64) -> F64 {
 // Returns the outer ends of the region for a probability of 1, without finding the rest of it.
 fn Curve.extent(self) -> Interval {
   claim result.low.is_finite() and result.high.is_finite()
-  claim @lower <= result.low and result.high <= @upper
+  claim @least() <= result.low and result.high <= @upper
 
   first = @mixture.islands.first_where(densest.has_height) else panic("a mixture has weight")
   last = @mixture.islands.last_where(densest.has_height) else panic("a mixture has weight")
@@ -133,14 +149,14 @@ fn Curve.extent(self) -> Interval {
 // unlike an even grid, they can't step over a peak when an outlier stretches the axis.
 pub fn Curve.points(self) -> List<Point> {
   claim not result.is_empty()
-  claim every point in result { @lower <= point.x <= @upper and is_density(point.density) }
+  claim every point in result { @least() <= point.x <= @upper and is_density(point.density) }
   claim every point in result { point.density == @density(point.x) }
   claim every i in 1..result.size { result[i - 1].x < result[i].x }
 
   var points = List<Point>()
   for index, island in @mixture.islands {
-    (first, last) = island.uneven_part()
-    from = if index == 0 { max(island.start, first - chart_margin) } else { island.start }
+    (_, last) = island.uneven_part()
+    from = if index == 0 { chart_start(island) } else { island.start }
     to = if index == @mixture.islands.size - 1 {
       min(island.end, last + chart_margin)
     } else {
@@ -159,10 +175,12 @@ pub fn Curve.points(self) -> List<Point> {
   points
 }
 
+fn chart_start(island: Island) -> F64 { max(island.start, island.uneven_part().0 - chart_margin) }
+
 // Returns the peaks from left to right, including any at a limit. A flat top counts once. To count
 // only the peaks that stand out, pass a prominence such as 0.05.
 pub fn Curve.modes(self, min_prominence: Share = 0.0) -> List<Mode> {
-  claim every mode in result { @lower <= mode.x <= @upper and is_density(mode.density) }
+  claim every mode in result { @least() <= mode.x <= @upper and is_density(mode.density) }
 
   // The highest peak is never left out, and no peak is less prominent than was asked for.
   claim any mode in result { mode.prominence == 1.0 }
@@ -172,7 +190,7 @@ pub fn Curve.modes(self, min_prominence: Share = 0.0) -> List<Mode> {
 
   var row = List<Hill>(), xs = List<F64>()
   for island in @mixture.islands {
-    invariant every x in xs { @lower <= x <= @upper }
+    invariant every x in xs { @least() <= x <= @upper }
 
     for hill in hills.find(island) {
       row.push(hill)
@@ -204,7 +222,7 @@ pub fn Curve.modes(self, min_prominence: Share = 0.0) -> List<Mode> {
 // disjoint. If the curve is flat at the threshold, several regions tie, and this is one of them.
 pub fn Curve.highest_density_region(self, probability: Share) -> Region {
   claim intervals.are_sorted_and_disjoint(result.intervals)
-  claim intervals.lie_within(result.intervals, @lower, @upper)
+  claim intervals.lie_within(result.intervals, @least(), @upper)
   claim is_density(result.threshold)
 
   // The search isn't proved, so these two hold because its answer is checked.
@@ -226,7 +244,7 @@ pub fn Curve.highest_density_region(self, probability: Share) -> Region {
 }
 
 fn Curve.intervals_of(self, stretches: [Stretch]) -> List<Interval> {
-  claim intervals.are_sorted_and_disjoint(result) and intervals.lie_within(result, @lower, @upper)
+  claim intervals.are_sorted_and_disjoint(result) and intervals.lie_within(result, @least(), @upper)
 
   // Nothing that the search found is lost on the way out.
   claim every stretch in stretches {
@@ -245,24 +263,31 @@ fn Curve.intervals_of(self, stretches: [Stretch]) -> List<Interval> {
 // Converts a range of positions to values. It rounds outward, so that no probability is lost where
 // the floats are coarse beside the bandwidth.
 fn Curve.enclosing(self, island: Island, from: F64, to: F64) -> Interval {
-  claim @lower <= result.low <= @value_at(island, from)
+  claim @least() <= result.low <= @value_at(island, from)
   claim @value_at(island, to) <= result.high <= @upper
 
   var low = @value_at(island, from), high = @value_at(island, to)
-  if island.position_of(low) > from { low = low.nextafter(@lower) }
+  if island.position_of(low) > from { low = low.nextafter(@least()) }
   if island.position_of(high) < to { high = high.nextafter(@upper) }
   Interval { low, high }
 }
 
 // Converts a position back to a value. Rounding never moves it off a limit, or past one.
 fn Curve.value_at(self, island: Island, position: F64) -> F64 {
-  claim @lower <= result <= @upper
+  claim @least() <= result <= @upper
 
-  if position <= island.position_of(@lower) { return @lower }
+  if position <= island.position_of(@least()) { return @least() }
   if position >= island.position_of(@upper) { return @upper }
 
   value = island.value_at(position)
   if value.is_nan() { panic("a position is a number") }
 
-  value.clamp(@lower, @upper)
+  value.clamp(@least(), @upper)
+}
+
+// No position that the curve returns is below this.
+fn Curve.least(self) -> F64 {
+  claim @lower <= result and @floor <= result and result <= @upper
+
+  if @lower < @floor { @floor } else { @lower }
 }

@@ -1,8 +1,9 @@
 // An island is a run of values whose bumps overlap, and that no other value's bump reaches.
 //
-// A *position* is a distance from the island's first value, in bandwidths. Working in positions
-// keeps full precision whatever the scale of the sample, even for an outlier so large that its
-// whole bump falls between two floats.
+// A *position* is a distance from the island's first value along the axis, in bandwidths. Working
+// in positions keeps full precision whatever the scale of the sample, even for an outlier so large
+// that its whole bump falls between two floats.
+import ./axis { Axis }
 import ./cell { Cell, Order, cell_width, reach }
 import ./grid
 import ./sample { Limits, Observation }
@@ -13,6 +14,7 @@ import ./sample { Limits, Observation }
 // cells are in order, and include the reflections that lie beyond the limits. weight_before[i] is
 // the weight of cells[..i], and weight_outside is the part of all that which lies below `start`.
 pub type Island {
+  axis: Axis,
   origin: F64,
   unit: F64,
   span: F64,
@@ -24,14 +26,19 @@ pub type Island {
 }
 
 // Splits sorted observations into islands. `unit` is the bandwidth.
-pub fn split(observations: [Observation], limits: Limits, unit: F64) -> List<Island> {
+pub fn split(
+  observations: [Observation],
+  limits: Limits,
+  unit: F64,
+  axis: Axis = Axis {},
+) -> List<Island> {
   var islands = List<Island>(), first = 0
   for next in 1..=observations.size {
     is_break = next == observations.size
-      or (observations[next].value - observations[next - 1].value) / unit > 2.0 * reach
+      or axis.distance(observations[next - 1].value, observations[next].value) / unit > 2.0 * reach
 
     if is_break {
-      islands.push(Island(observations[first..next], limits, unit))
+      islands.push(Island(observations[first..next], limits, unit, axis))
       first = next
     }
   }
@@ -39,14 +46,15 @@ pub fn split(observations: [Observation], limits: Limits, unit: F64) -> List<Isl
   islands
 }
 
-fn Island.new(observations: [Observation], limits: Limits, unit: F64) -> Island {
+fn Island.new(observations: [Observation], limits: Limits, unit: F64, axis: Axis) -> Island {
   require not observations.is_empty()
 
   origin = observations[0].value
-  span = (observations[observations.size - 1].value - origin) / unit
-  lower = (limits.lower - origin) / unit
-  upper = (limits.upper - origin) / unit
-  own = gather_cells(observations, origin, unit)
+  span = axis.distance(origin, observations[observations.size - 1].value) / unit
+  lower = axis.distance(origin, limits.lower) / unit
+  upper = axis.distance(origin, limits.upper) / unit
+  positions = observations.map(observation => axis.distance(origin, observation.value) / unit)
+  own = gather_cells(observations, positions)
   cells =
     reflections(own, lower, upper).reversed() + own + reflections(own.reversed(), upper, lower)
   var weight_before: List<F64> = [0.0]
@@ -54,7 +62,18 @@ fn Island.new(observations: [Observation], limits: Limits, unit: F64) -> Island 
 
   start = max(lower, -reach)
   end = min(upper, span + reach)
-  var made = Island { origin, unit, span, start, end, cells, weight_before, weight_outside: 0.0 }
+  var made = Island {
+    axis,
+    origin,
+    unit,
+    span,
+    start,
+    end,
+    cells,
+    weight_before,
+    weight_outside: 0.0,
+  }
+
   made.weight_outside = made.weight_below(start)
   made
 }
@@ -75,8 +94,7 @@ fn reflections(cells: [Cell], limit: F64, opposite: F64) -> List<Cell> {
   }
 }
 
-fn gather_cells(observations: [Observation], origin: F64, unit: F64) -> List<Cell> {
-  positions = observations.map(observation => (observation.value - origin) / unit)
+fn gather_cells(observations: [Observation], positions: [F64]) -> List<Cell> {
   var cells = List<Cell>(), first = 0
   for next in 1..=positions.size {
     if next < positions.size and positions[next] - positions[first] <= cell_width { continue }
@@ -90,9 +108,9 @@ fn gather_cells(observations: [Observation], origin: F64, unit: F64) -> List<Cel
   cells
 }
 
-pub fn Island.position_of(self, value: F64) -> F64 { (value - @origin) / @unit }
+pub fn Island.position_of(self, value: F64) -> F64 { @axis.distance(@origin, value) / @unit }
 
-pub fn Island.value_at(self, position: F64) -> F64 { @origin + position * @unit }
+pub fn Island.value_at(self, position: F64) -> F64 { @axis.moved(@origin, position * @unit) }
 
 // Returns two positions such that the height only rises before the first, and only falls after the
 // second. They're the outermost values, unless a limit is close enough to reflect those.

@@ -1,4 +1,5 @@
 // The sum of all of a sample's bumps, at one bandwidth, reflected at the limits.
+import ./axis { Axis }
 import ./cell { Order, reach }
 import ./island { Island }
 import ./sample { Limits, Sample }
@@ -20,16 +21,17 @@ pub data ScaleOutOfRange {}
 // A NaN isn't a density.
 pub spec fn is_density(density: F64) -> Bool { 0.0 <= density < F64.infinity() }
 
-pub fn Mixture.new(sample: Sample, limits: Limits, bandwidth: F64) -> Mixture
+pub fn Mixture.new(sample: Sample, limits: Limits, bandwidth: F64, axis: Axis = Axis {}) -> Mixture
     fails ScaleOutOfRange {
-  unit = min(bandwidth, flat_width * (limits.upper - limits.lower))
+  unit = min(bandwidth, flat_width * axis.distance(limits.lower, limits.upper))
 
   // Past these, the density or the distance between two points of the curve would be infinite.
   extent = (sample.highest() + reach * unit) - (sample.lowest() - reach * unit)
   if not (unit >= F64.smallest_normal() and extent.is_finite()) { fail ScaleOutOfRange {} }
+  if not (sample.highest() + axis.shift).is_finite() { fail ScaleOutOfRange {} }
 
-  islands = island.split(sample.observations, limits, unit)
-  if not has_finite_ends(islands, limits) { fail ScaleOutOfRange {} }
+  islands = island.split(sample.observations, limits, unit, axis)
+  if not has_finite_ends(islands, limits, axis) { fail ScaleOutOfRange {} }
 
   var weight_before: List<F64> = [0.0]
   for index, part in islands { weight_before.push(weight_before[index] + part.weight()) }
@@ -38,10 +40,10 @@ pub fn Mixture.new(sample: Sample, limits: Limits, bandwidth: F64) -> Mixture
 }
 
 // The ends of a region or a chart are rounded outward, so each needs a limit or a float beyond it.
-fn has_finite_ends(islands: [Island], limits: Limits) -> Bool {
+fn has_finite_ends(islands: [Island], limits: Limits, axis: Axis) -> Bool {
   (first, last) = (islands[0], islands[islands.size - 1])
   first.value_at(first.start).nextafter(limits.lower).is_finite()
-    and last.value_at(last.end).nextafter(limits.upper).is_finite()
+    and (last.value_at(last.end).nextafter(limits.upper) + axis.shift).is_finite()
 }
 
 pub fn Mixture.total_weight(self) -> F64 { @weight_before[@islands.size] }

@@ -9,6 +9,8 @@ pub type Problem =
   | bad_bandwidth
   | too_few_observations
   | scale_out_of_range
+  | bad_shift
+  | no_logarithm(Int)
 
 pub Problem is Shown {
   fn text(self) -> Text {
@@ -22,6 +24,8 @@ pub Problem is Shown {
       :bad_bandwidth => "a fixed bandwidth has to be finite and above zero"
       :too_few_observations => "two distinct values take at least two observations"
       :scale_out_of_range => "the curve is too wide or too narrow for 64-bit floats"
+      :bad_shift => "a shift has to be finite and not negative, and only a log scale can have one"
+      :no_logarithm(index) => "the value at index {index}, plus the shift, isn't above zero"
     }
   }
 }

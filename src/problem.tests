@@ -7,3 +7,7 @@ expect "{Problem.wrong_weight_count}" == "there has to be one weight for each va
 expect "{Problem.bad_bandwidth}" == "a fixed bandwidth has to be finite and above zero"
 expect "{Problem.too_few_observations}" == "two distinct values take at least two observations"
 expect "{Problem.scale_out_of_range}" == "the curve is too wide or too narrow for 64-bit floats"
+expect "{Problem.no_logarithm(1)}" == "the value at index 1, plus the shift, isn't above zero"
+
+expect "{Problem.bad_shift}"
+  == "a shift has to be finite and not negative, and only a log scale can have one"

@@ -1,4 +1,5 @@
 // Checks the caller's values and weights, and puts them in the form that the rest works on.
+import ./axis { Axis }
 import ./problem { Problem }
 
 // A limit that's infinite is no limit. Both ends are included.
@@ -8,7 +9,11 @@ pub data Observation { value: F64, weight: F64 }
 
 // The observations have distinct values, in ascending order. Weights are in units of the largest
 // that the caller gave, so their sums can't overflow, and are exact when the weights are equal.
-pub data Sample { observations: List<Observation>, total_weight: F64 } where observations.size > 0
+//
+// In a sample that `is_logged`, the values are logarithms, and two neighbors may have rounded
+// alike.
+pub data Sample { observations: List<Observation>, total_weight: F64, is_logged: Bool = false }
+  where observations.size > 0
 
 pub spec fn is_valid(values: [F64], weights: [F64], lower: F64, upper: F64) -> Bool {
   weights.size == values.size
@@ -39,6 +44,7 @@ pub spec fn is_at_fault(
     :outside_limits(i) => 0 <= i < values.size and (values[i] < lower or values[i] > upper)
     :bad_weight(i) => 0 <= i < weights.size and (weights[i] < 0.0 or not weights[i].is_finite())
     :bad_bandwidth | :too_few_observations | :scale_out_of_range => false
+    :bad_shift | :no_logarithm(_) => false
   }
 }
 
@@ -107,6 +113,33 @@ fn merge_ties(sorted: [Observation]) -> List<Observation> {
   }
 
   distinct
+}
+
+// Returns the sample and its limits in u. That's measured from the median, so that the bulk of the
+// sample keeps its digits whatever the unit or the outliers.
+pub fn Sample.logged(self, limits: Limits, axis: Axis) -> (Sample, Limits) {
+  center = @median()
+  lower = axis.distance(center, limits.lower)
+
+  // Rounding mustn't put two neighbors out of order, or a value past a limit.
+  var reached = lower
+  observations = @observations.map(item => {
+    reached = max(reached, axis.distance(center, item.value))
+    Observation { value: reached, weight: item.weight }
+  })
+
+  upper = max(reached, axis.distance(center, limits.upper))
+  (Sample { observations, total_weight: @total_weight, is_logged: true }, Limits { lower, upper })
+}
+
+fn Sample.median(self) -> F64 {
+  var weight = 0.0
+  for item in @observations {
+    weight += item.weight
+    if weight >= @total_weight / 2.0 { return item.value }
+  }
+
+  panic("a sample's weights add up to its total")
 }
 
 pub fn Sample.lowest(self) -> F64 { @observations[0].value }

@@ -61,7 +61,10 @@ test "awkward values, weights, limits and bandwidths keep the rules" (seed: Int)
 }
 
 test "any floats at all are refused, or keep the rules" (values: List<F64>, options: Options) {
-  estimate = kde.estimate(values, options) catch _ { return }
+  // Most drawn shifts are refused, so the rest is also tried without one.
+  (scale, shift) =
+    each((options.scale, options.shift), (options.scale, 0.0), (kde.Scale.plain, 0.0))
+  estimate = kde.estimate(values, Options { ..options, scale, shift }) catch _ { return }
   if estimate is :smooth(curve) { expect_rules(curve, values, 0.9) }
 }
 

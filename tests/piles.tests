@@ -2,14 +2,9 @@
 // often zero.
 import kde { Options }
 import random
-import ./plain { Plain, curve_of, grid, random_counts }
+import ./plain { Plain, curve_of, grid, hump, random_counts }
 
 const sheather_jones = Options { bandwidth: :sheather_jones }
-
-// Returns evenly spaced quantiles of a logistic bell, in ascending order.
-fn hump(count: Size, center: F64 = 0.0) -> List<F64> {
-  List.filled_by(count, index => center + ((F64(index) + 0.5) / (F64(count - index) - 0.5)).ln())
-}
 
 fn expect_width(values: [F64], options: Options, expected: F64) {
   expect curve_of(values, options).bandwidth.is_near(expected, 1e-5 * expected)

@@ -97,6 +97,11 @@ pub fn random_counts(seed: Int) -> (Plain, Int) {
   (model, counts.sum())
 }
 
+// Returns evenly spaced quantiles of a logistic bell, in ascending order.
+pub fn hump(count: Size, center: F64 = 0.0) -> List<F64> {
+  List.filled_by(count, index => center + ((F64(index) + 0.5) / (F64(count - index) - 0.5)).ln())
+}
+
 // Returns the ends of `steps` equal steps.
 pub fn grid(from: F64, to: F64, steps: Size) -> List<F64> {
   List.filled_by(steps + 1, index => from + (to - from) * F64(index) / F64(steps))

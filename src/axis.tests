@@ -1,0 +1,23 @@
+const logged = Axis { scale: :log_axis }
+
+test "a distance keeps its digits, from neighboring floats to the ends of their range" {
+  (shift, from, to, expected) = each(
+    (0.0, 1.0, 100.0, 4.605170185988092),
+    (1.0, 99.0, 0.0, -4.605170185988092),
+    (0.0, 1e15, 1e15 + 0.125, 1.25e-16),
+    (1.0, 0.0, 1e-200, 1e-200),
+    (0.0, 1e-300, 1e300, 1381.5510557964274),
+    (0.0, 1e300, 1e-300, -1381.5510557964274),
+  )
+
+  axis = Axis { ..logged, shift }
+  expect (axis.distance(from, to) / expected).is_near(1.0, 1e-15)
+  expect (axis.distance(from, axis.moved(from, expected)) / expected).is_near(1.0, 1e-15)
+}
+
+test "the floor and all that's below it are infinitely far away" {
+  (axis, below) = (Axis { ..logged, shift: 2.0 }, each(-2.0, -5.0, -F64.infinity()))
+  expect axis.distance(1.0, below) == -F64.infinity()
+  expect axis.distance(below, each(1.0, F64.infinity())) == F64.infinity()
+  expect axis.moved(1.0, -1e9) == -2.0
+}
