@@ -7,6 +7,8 @@
 pub type Scale =
   // Both are x.
   | plain
+  // The bumps are spread over u, and the density is per unit of x.
+  | log
   // Both are u. This suits a chart with a logarithmic axis, and counting clusters.
   | log_axis
 

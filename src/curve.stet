@@ -14,7 +14,7 @@ import ./sample { Limits, Sample }
 const chart_margin = 4.0
 
 // Points on a chart are at most this many bandwidths apart, wherever the curve isn't zero.
-const chart_step = 0.125
+const max_chart_step = 0.125
 
 // This many halvings find any one float among them all.
 const float_bits = 64
@@ -164,7 +164,7 @@ pub fn Curve.points(self) -> List<Point> {
     }
 
     ends = @enclosing(island, from, to)
-    positions = grid.spanning(from, to, chart_step)
+    positions = grid.spanning(from, to, chart_step(island, @mixture.unit))
     inner = positions[1..positions.size - 1].map(position => @value_at(island, position))
     for x in [ends.low] + inner + [ends.high] {
       if points.last() is some(previous) and x <= previous.x { continue }
@@ -176,6 +176,16 @@ pub fn Curve.points(self) -> List<Point> {
 }
 
 fn chart_start(island: Island) -> F64 { max(island.start, island.uneven_part().0 - chart_margin) }
+
+// On :log, points that are evenly spaced in u are joined by lines that are straight in x. For a
+// step of s bandwidths of h, that changes the area by up to s^2 * (h / 5 + h^2 / 6), which this
+// keeps under 7e-5. That's also close enough for the line to follow the curve as well as on other
+// scales.
+fn chart_step(island: Island, unit: F64) -> F64 {
+  if not island.is_tilted() { return max_chart_step }
+
+  max_chart_step / (1.0 + 100.0 * unit + 40.0 * unit * unit).sqrt()
+}
 
 // Returns the peaks from left to right, including any at a limit. A flat top counts once. To count
 // only the peaks that stand out, pass a prominence such as 0.05.

@@ -21,13 +21,17 @@ pub data Hill { start: Spot, peak: Spot, end: Spot }
 // Returns the hills in order. There's at least one, and together they cover the island.
 pub fn find(island: Island) -> List<Hill> {
   spots = outline(island)
-  least_step = noise * highest(spots).height
+  summit = highest(spots).height
 
   // `top` is the highest spot since the hill's start, and `dip` is the lowest since `top`.
   var hills = List<Hill>(), start = 0, top = 0, dip = 0
   for index, spot in spots {
     if spot.height < spots[dip].height { dip = index }
-    if min(spots[top].height, spot.height) - spots[dip].height > least_step {
+
+    // A region may need a tilted hill however low it is, so that's judged by its own height.
+    rim = min(spots[top].height, spot.height)
+    least_step = noise * if island.is_tilted() { rim.abs() } else { summit }
+    if rim - spots[dip].height > least_step {
       hills.push(hill_of(island, spots[start..dip + 1]))
       (start, top, dip) = (dip, index, index)
     } else if spot.height > spots[top].height {

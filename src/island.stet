@@ -3,6 +3,9 @@
 // A *position* is a distance from the island's first value along the axis, in bandwidths. Working
 // in positions keeps full precision whatever the scale of the sample, even for an outlier so large
 // that its whole bump falls between two floats.
+//
+// A *height* is weight per bandwidth. On :log, that's divided by x + shift, which leaves each bump
+// its shape, but makes it *lean*: one whose width is h peaks h bandwidths below its value.
 import ./axis { Axis }
 import ./cell { Cell, Order, cell_width, reach }
 import ./grid
@@ -18,6 +21,7 @@ pub type Island {
   origin: F64,
   unit: F64,
   span: F64,
+  lean: F64,
   pub readonly start: F64,
   pub readonly end: F64,
   cells: List<Cell>,
@@ -32,13 +36,16 @@ pub fn split(
   unit: F64,
   axis: Axis = Axis {},
 ) -> List<Island> {
+  lean = lean_of(observations, limits, unit, axis)
+  widest_gap = reach + reach_down(lean)
+
   var islands = List<Island>(), first = 0
   for next in 1..=observations.size {
     is_break = next == observations.size
-      or axis.distance(observations[next - 1].value, observations[next].value) / unit > 2.0 * reach
+      or axis.distance(observations[next - 1].value, observations[next].value) / unit > widest_gap
 
     if is_break {
-      islands.push(Island(observations[first..next], limits, unit, axis))
+      islands.push(Island(observations[first..next], limits, unit, axis, lean))
       first = next
     }
   }
@@ -46,7 +53,23 @@ pub fn split(
   islands
 }
 
-fn Island.new(observations: [Observation], limits: Limits, unit: F64, axis: Axis) -> Island {
+// No bump needs following past the lower limit. That keeps wide ones from taking many reflections.
+fn lean_of(observations: [Observation], limits: Limits, unit: F64, axis: Axis) -> F64 {
+  if axis.scale != :log { return 0.0 }
+
+  min(unit, axis.distance(limits.lower, observations[observations.size - 1].value) / unit)
+}
+
+// Returns how far below its value a bump is as low as it is at `reach` above.
+fn reach_down(lean: F64) -> F64 { reach + 2.0 * lean }
+
+fn Island.new(
+  observations: [Observation],
+  limits: Limits,
+  unit: F64,
+  axis: Axis,
+  lean: F64,
+) -> Island {
   require not observations.is_empty()
 
   origin = observations[0].value
@@ -54,19 +77,24 @@ fn Island.new(observations: [Observation], limits: Limits, unit: F64, axis: Axis
   lower = axis.distance(origin, limits.lower) / unit
   upper = axis.distance(origin, limits.upper) / unit
   positions = observations.map(observation => axis.distance(origin, observation.value) / unit)
-  own = gather_cells(observations, positions)
-  cells =
-    reflections(own, lower, upper).reversed() + own + reflections(own.reversed(), upper, lower)
+
+  // A cell's series has to be accurate at its peak, and the further off that is, the narrower the
+  // cell has to be.
+  own = gather_cells(observations, positions, cell_width / max(lean, 1.0))
+  below = reflections(own, lower, upper, reach_down(lean))
+  above = reflections(own.reversed(), upper, lower, reach_down(lean))
+  cells = below.reversed() + own + above
   var weight_before: List<F64> = [0.0]
   for index, cell in cells { weight_before.push(weight_before[index] + cell.weight()) }
 
-  start = max(lower, -reach)
+  start = max(lower, -reach_down(lean))
   end = min(upper, span + reach)
   var made = Island {
     axis,
     origin,
     unit,
     span,
+    lean,
     start,
     end,
     cells,
@@ -78,14 +106,14 @@ fn Island.new(observations: [Observation], limits: Limits, unit: F64, axis: Axis
   made
 }
 
-// Returns the images of the cells that lie beyond `limit` and reach back inside it. Both lists
+// Returns the images of the cells that lie beyond `limit`, by less than `depth`. Both lists
 // begin with the cell that's nearest to that limit. As between two facing mirrors, an image is
 // reflected again in the image of the opposite limit, and so on.
-fn reflections(cells: [Cell], limit: F64, opposite: F64) -> List<Cell> {
+fn reflections(cells: [Cell], limit: F64, opposite: F64, depth: F64) -> List<Cell> {
   var images = List<Cell>(), row = copy cells, mirror = limit
   loop {
     row = row.map(cell => cell.mirrored(mirror))
-    near = row.filter(image => (image.center - limit).abs() < reach)
+    near = row.filter(image => (image.center - limit).abs() < depth)
     images.extend(near)
     if near.size < row.size { return images }
 
@@ -94,10 +122,10 @@ fn reflections(cells: [Cell], limit: F64, opposite: F64) -> List<Cell> {
   }
 }
 
-fn gather_cells(observations: [Observation], positions: [F64]) -> List<Cell> {
+fn gather_cells(observations: [Observation], positions: [F64], width: F64) -> List<Cell> {
   var cells = List<Cell>(), first = 0
   for next in 1..=positions.size {
-    if next < positions.size and positions[next] - positions[first] <= cell_width { continue }
+    if next < positions.size and positions[next] - positions[first] <= width { continue }
 
     var cell = Cell((positions[first] + positions[next - 1]) / 2.0)
     for index in first..next { cell.add(positions[index], observations[index].weight) }
@@ -113,16 +141,46 @@ pub fn Island.position_of(self, value: F64) -> F64 { @axis.distance(@origin, val
 pub fn Island.value_at(self, position: F64) -> F64 { @axis.moved(@origin, position * @unit) }
 
 // Returns two positions such that the height only rises before the first, and only falls after the
-// second. They're the outermost values, unless a limit is close enough to reflect those.
+// second. They're the first value's peak and the last value, unless a limit is close enough to
+// reflect those.
 pub fn Island.uneven_part(self) -> (F64, F64) {
-  (if @start > -reach { @start } else { 0.0 }, if @end < @span + reach { @end } else { @span })
+  first = if @start > -reach_down(@lean) { @start } else { 0.0 - @lean }
+  (first, if @end < @span + reach { @end } else { @span })
 }
 
-// Returns the weight per bandwidth at a position. Like the methods below, it takes only positions
-// within the limits.
+// Says whether heights are divided by x + shift. If so, a hill can be next to nothing beside
+// another and still have as much weight.
+pub fn Island.is_tilted(self) -> Bool { @axis.scale == :log }
+
+// Returns x + shift at a position.
+pub fn Island.divisor_at(self, position: F64) -> F64 {
+  @axis.above_floor(@origin, position * @unit)
+}
+
+// Like the methods below, this takes only positions within the limits.
 pub fn Island.height(self, position: F64) -> F64 { @derivative(position, 0) }
 
 pub fn Island.derivative(self, position: F64, order: Order) -> F64 {
+  if @is_tilted() {
+    @tilted_derivative(position, order)
+  } else {
+    @bumps_derivative(position, order)
+  }
+}
+
+// This is the product rule, for the sum of the bumps times exp(-unit * position).
+fn Island.tilted_derivative(self, position: F64, order: Order) -> F64 {
+  var sum = 0.0, coefficient = 1.0
+  for k in reverse 0..=order {
+    sum += coefficient * @bumps_derivative(position, k)
+    coefficient *= -@unit * F64(k) / F64(order - k + 1)
+  }
+
+  // Far below the island, the divisor can be zero too.
+  if sum == 0.0 { 0.0 } else { sum / @divisor_at(position) }
+}
+
+fn Island.bumps_derivative(self, position: F64, order: Order) -> F64 {
   (first, past) = @cells_in_reach(position)
   @cells[first..past].sum(cell => cell.derivative(position, order))
 }
@@ -143,9 +201,11 @@ pub fn Island.roughness(self, order: Order) -> F64 {
   (squares.sum() - (squares[0] + squares[steps]) / 2.0) * (@end - @start) / F64(steps)
 }
 
-// Returns the range of the cells whose bumps reach a position.
+// Returns the range of the cells whose bumps reach a position. One that's reflected at the lower
+// limit reaches as far up as the others do down.
 fn Island.cells_in_reach(self, position: F64) -> (Int, Int) {
-  first = @cells.partition_point(cell => cell.center + reach <= position)
-  count = @cells[first..].partition_point(cell => cell.center - reach < position)
+  far = reach_down(@lean)
+  first = @cells.partition_point(cell => cell.center + far <= position)
+  count = @cells[first..].partition_point(cell => cell.center - far < position)
   (first, first + count)
 }

@@ -32,6 +32,9 @@ pub fn Mixture.new(sample: Sample, limits: Limits, bandwidth: F64, axis: Axis = 
 
   islands = island.split(sample.observations, limits, unit, axis)
   if not has_finite_ends(islands, limits, axis) { fail ScaleOutOfRange {} }
+  if axis.scale == :log and not has_room_to_tilt(islands, sample.total_weight, unit) {
+    fail ScaleOutOfRange {}
+  }
 
   var weight_before: List<F64> = [0.0]
   for index, part in islands { weight_before.push(weight_before[index] + part.weight()) }
@@ -44,6 +47,15 @@ fn has_finite_ends(islands: [Island], limits: Limits, axis: Axis) -> Bool {
   (first, last) = (islands[0], islands[islands.size - 1])
   first.value_at(first.start).nextafter(limits.lower).is_finite()
     and (last.value_at(last.end).nextafter(limits.upper) + axis.shift).is_finite()
+}
+
+// On :log, dividing by x + shift mustn't make a height or a density overflow. Nor may it set the
+// two ends of the curve so far apart that an underflow at one could outweigh the other.
+fn has_room_to_tilt(islands: [Island], total_weight: F64, unit: F64) -> Bool {
+  (first, last) = (islands[0], islands[islands.size - 1])
+  least = first.divisor_at(first.start)
+  least * min(1.0 / total_weight, unit) >= F64.smallest_normal()
+    and (last.divisor_at(last.end) / least).is_finite()
 }
 
 pub fn Mixture.total_weight(self) -> F64 { @weight_before[@islands.size] }

@@ -12,7 +12,11 @@ pub fn Logged.x(self, u: F64) -> F64 { u.exp() - @shift }
 // This takes an x within the limits, though its logarithm may round past them.
 pub fn Logged.density(self, x: F64) -> F64 { @density_at_u(@u(x).clamp(@of_u.lower, @of_u.upper)) }
 
-pub fn Logged.density_at_u(self, u: F64) -> F64 { @of_u.density(u) }
+pub fn Logged.density_at_u(self, u: F64) -> F64 { @of_u.density(u) / @divisor(u) }
+
+pub fn Logged.divisor(self, u: F64) -> F64 {
+  if @scale == :log { u.exp() } else { 1.0 }
+}
 
 pub fn Logged.cumulative(self, x: F64) -> F64 { @of_u.cumulative(@u(x)) }
 

@@ -5,7 +5,7 @@ import ./logged { ends_of, random_logged }
 import ./plain { curve_of, expect_close, grid, hump, random_counts }
 import ./quantiles { expect_quantiles }
 
-const log_scales: List<Scale> = Scale.all.filter(scale => scale != :plain)
+const log_scales: List<Scale> = [:log, :log_axis]
 
 test "a bad shift is refused, even for one value" {
   shift = each(-1.0, -5e-324, F64.nan(), F64.infinity(), -F64.infinity())
@@ -58,7 +58,7 @@ test "a curve on a log scale matches a plain sum of bumps" (seed: Int) {
     x = model.x(u)
     expect curve.cumulative(x).is_near(model.cumulative(x), 1e-12)
     if curve.lower <= x <= curve.upper {
-      expect curve.density(x).is_near(model.density(x), 1e-12 / width)
+      expect curve.density(x).is_near(model.density(x), 1e-12 / width / model.divisor(u))
     } else {
       expect curve.density(x) == 0.0
     }
@@ -92,7 +92,7 @@ test "both rules work on the logarithms, and allow for a pile" {
   curve = curve_of(sample, Options { scale, bandwidth })
   expect_close([curve.bandwidth], [expected])
   if bandwidth is :sheather_jones and pile == 0 {
-    modes = [1.0, 54.5982]
+    modes = if scale == :log { [0.970733, 53.0002] } else { [1.0, 54.5982] }
     expect_close(curve.modes().map(mode => mode.x / unit), modes)
   }
 }
