@@ -29,7 +29,8 @@ These hold on every scale. On the log scales, u is ln(x + shift).
 - A bump is taken as zero from about 9 bandwidths out, so the density is exactly zero far from every
   value, and the region for a probability of 1 is finite. The region for 0 has no intervals. On log,
   a bump of width h reaches 9 + 2h bandwidths down, where its density per unit of x is as low as it
-  is 9 up. So the two log scales differ in their quantile of 0, and by rounding in `cumulative`.
+  is 9 up. So the two log scales differ in their quantile of 0, and by rounding in `cumulative`. One
+  that's wider than 15 stops 260 powers of ten down, or 9 bandwidths below its peak if that's further.
 - A value whose weight is zero doesn't count as distinct, but still has to be finite and within the
   limits.
 - A weight under about 1e-323 of the largest adds no spread. So if all other values are that light,

@@ -102,7 +102,7 @@ pub fn Curve.quantile(self, probability: Share) -> F64 {
   claim result.is_finite() and @least() <= result <= @upper
 
   whole = @extent()
-  if probability == 0.0 { return whole.low }
+  if probability <= @cumulative(whole.low) { return whole.low }
   if probability == 1.0 { return whole.high }
 
   @first_to_reach(probability, whole.low, whole.high, float_bits)

@@ -11,6 +11,10 @@ import ./cell { Cell, Order, cell_width, reach }
 import ./grid
 import ./sample { Limits, Observation }
 
+// This distance in u is 260 powers of ten, which leaves room among the floats for the sample
+// itself.
+const deepest = 600.0
+
 // `span` is the position of the last value.
 //
 // The island runs from `start` to `end`, which are where its bumps fade out or meet a limit. The
@@ -60,8 +64,12 @@ fn lean_of(observations: [Observation], limits: Limits, unit: F64, axis: Axis) -
   min(unit, axis.distance(limits.lower, observations[observations.size - 1].value) / unit)
 }
 
-// Returns how far below its value a bump is as low as it is at `reach` above.
-fn reach_down(lean: F64) -> F64 { reach + 2.0 * lean }
+// Returns how far below its value a bump is as low as it is at `reach` above. A very wide one
+// stops short of that, at `deepest`, but never within `reach` of its peak.
+fn reach_down(lean: F64) -> F64 {
+  mirrored = reach + 2.0 * lean
+  if mirrored * lean <= deepest { mirrored } else { max(deepest / lean, reach + lean) }
+}
 
 fn Island.new(
   observations: [Observation],

@@ -1,6 +1,6 @@
 // Runs large samples of awkward shapes through every call, and prints how long each took. It takes
 // the number of values as an optional argument.
-import kde { Curve, Options }
+import kde { Curve, Options, Scale }
 import random
 
 type WrongAnswer { what: Text }
@@ -25,15 +25,26 @@ fn run(name: Str, values: [F64], options: Options) {
 
   held = intervals.sum(interval => curve.cumulative(interval.high) - curve.cumulative(interval.low))
   if not held.is_near(0.9, 1e-9) { fail WrongAnswer { what: "{name}: the region holds {held}" } }
+
+  below = curve.cumulative(curve.quantile(0.99))
+  if not below.is_near(0.99, 1e-9) {
+    fail WrongAnswer { what: "{name}: a quantile is at {below}" }
+  }
+
   if options.weights is none and not options.lower.is_finite() {
-    compare_with_plain_sum(name, values, curve)
+    compare_with_plain_sum(name, values, curve, options.scale)
   }
 }
 
-fn compare_with_plain_sum(name: Str, values: [F64], curve: Curve) {
+fn compare_with_plain_sum(name: Str, values: [F64], curve: Curve, scale: Scale) {
   x = values[0]
-  bumps = values.sum(value => (-0.5 * ((x - value) / curve.bandwidth).powi(2)).exp())
-  expected = bumps * 0.3989422804014327 / curve.bandwidth / F64(values.size)
+  bumps = values.sum(value => {
+    distance = if scale == :plain { x - value } else { (x / value).ln() }
+    (-0.5 * (distance / curve.bandwidth).powi(2)).exp()
+  })
+
+  divisor = if scale == :log { x } else { 1.0 }
+  expected = bumps * 0.3989422804014327 / curve.bandwidth / F64(values.size) / divisor
   if not (curve.density(x) / expected).is_near(1.0, 1e-9) {
     fail WrongAnswer { what: "{name}: the density is {curve.density(x)}, and not {expected}" }
   }
@@ -61,4 +72,18 @@ fn main() {
 
   run("one long plateau", even, Options { bandwidth: :fixed(100.0) })
   run("a peak for each value", even[..count / 20], Options { bandwidth: :fixed(0.01) })
+
+  skewed = bell.map(value => (3.0 * value).exp())
+  for scale in [Scale.log, :log_axis] {
+    by_equation = Options { scale, bandwidth: :sheather_jones }
+    run("{scale.name}, bell", skewed, Options { scale })
+    run("{scale.name}, bell, Sheather-Jones", skewed, by_equation)
+    run("{scale.name}, wide bumps", skewed, Options { scale, bandwidth: :fixed(14.0) })
+    run("{scale.name}, mostly zeros", amounts, Options { ..by_equation, lower: 0.0, shift: 1.0 })
+    run("{scale.name}, even between limits", even.map(_ => F64.pow(1e12, rng.float())), Options {
+      ..by_equation,
+      lower: 1.0,
+      upper: 1e12,
+    })
+  }
 }

@@ -1,5 +1,5 @@
 // Checks the rules on input from the ends of the floats' range, where a plain sum is no guide.
-import kde { Bandwidth, Curve, Options }
+import kde { Bandwidth, Curve, Options, Scale }
 import random
 import ./plain { curve_of }
 import ./quantiles { expect_quantiles }
@@ -14,7 +14,7 @@ fn expect_rules(curve: Curve, values: [F64], probability: F64) {
 
   var below = 0.0
   for x in (values + curve.points().map(point => point.x)).sorted() {
-    expect curve.lower <= x <= curve.upper and x.is_finite()
+    expect curve.lower <= x <= curve.upper and x.is_finite() and x > curve.floor
     expect curve.density(x) >= 0.0 and curve.density(x).is_finite()
     expect below - 1e-13 <= curve.cumulative(x) <= 1.0
     below = curve.cumulative(x)
@@ -61,10 +61,15 @@ test "awkward values, weights, limits and bandwidths keep the rules" (seed: Int)
 }
 
 test "any floats at all are refused, or keep the rules" (values: List<F64>, options: Options) {
-  // Most drawn shifts are refused, so the rest is also tried without one.
-  (scale, shift) =
-    each((options.scale, options.shift), (options.scale, 0.0), (kde.Scale.plain, 0.0))
-  estimate = kde.estimate(values, Options { ..options, scale, shift }) catch _ { return }
+  // Most drawn options are refused, so the values are also tried with fewer of them.
+  tried = each(
+    options,
+    Options { ..options, scale: :plain, shift: 0.0 },
+    Options { bandwidth: options.bandwidth },
+    Options { bandwidth: options.bandwidth, scale: options.scale, shift: options.shift.abs() },
+  )
+
+  estimate = kde.estimate(values, tried) catch _ { return }
   if estimate is :smooth(curve) { expect_rules(curve, values, 0.9) }
 }
 
@@ -106,4 +111,102 @@ test "a small spread far from zero gets a curve that keeps the rules" (seed: Int
   })
 
   expect_rules(curve, values, rng.float())
+}
+
+test "awkward input keeps the rules on a log scale" (seed: Int) {
+  var rng = random.new(seed)
+  shift = if rng.chance(0.5) { pick(edit rng) } else { 0.0 }
+  values = List.filled_by(2 + rng.below(3), _ => {
+    size = max(pick(edit rng), 5e-324)
+    if size < shift and rng.chance(0.3) { -size } else { size }
+  })
+
+  sorted = values.sorted()
+  options = Options {
+    weights: if rng.chance(0.5) { values.map(_ => max(pick(edit rng), 5e-324)) } else { none },
+    lower: if rng.chance(0.5) { sorted[0] - pick(edit rng) } else { -F64.infinity() },
+    upper: if rng.chance(0.5) { sorted[values.size - 1] + pick(edit rng) } else { F64.infinity() },
+    bandwidth: each(Bandwidth.silverman, :sheather_jones, :fixed(max(pick(edit rng), 5e-324))),
+    observations: [none, none, some(2), some(Int.max_value())][rng.below(4)],
+    scale: each(Scale.log, :log_axis),
+    shift,
+  }
+
+  estimate = kde.estimate(values, options) catch :scale_out_of_range { return }
+  expect (estimate is :point_mass(_)) == values.all(value => value == values[0])
+  if estimate is :smooth(curve) {
+    expect_rules(curve, values, [1e-300, 0.5, 0.9, 1.0 - 1e-16, 1.0][rng.below(5)])
+  }
+}
+
+test "a small spread gets a curve that keeps the rules on a log scale" (seed: Int) {
+  var rng = random.new(seed)
+  size = [1.0, 1e9, 1e15, 1e-200, 1e300][rng.below(5)]
+  shift = size * [0.0, 1.0, 1.5][rng.below(3)]
+  spread = size * F64.pow(10.0, -2.0 - 13.0 * rng.float())
+  values = ([-1.0, 1.0] + List.filled_by(rng.below(8), _ => rng.normal()))
+    .map(value => (size - shift) + spread * value)
+    .sorted()
+
+  gaps = [F64.infinity(), 0.0, 1e-9, 0.5, 9.0 * rng.float()]
+  curve = curve_of(values, Options {
+    weights: values.map(_ => rng.normal().exp()),
+    lower: values[0] - spread * gaps[rng.below(5)],
+    upper: values[values.size - 1] + spread * gaps[rng.below(5)],
+    bandwidth: [Bandwidth.silverman, :sheather_jones, :fixed(spread / size / 18.0)][rng.below(3)],
+    scale: each(Scale.log, :log_axis),
+    shift,
+  })
+
+  expect_rules(curve, values, rng.float())
+}
+
+// A few values at the two ends get the widest bumps.
+test "a sample that spans twelve powers of ten gets a curve on a log scale" (seed: Int) {
+  var rng = random.new(seed)
+  least = F64.pow(10.0, 60.0 * rng.float() - 30.0)
+  powers =
+    [0.0, 12.0] + List.filled_by(rng.below(5), _ => [0.0, 12.0, 12.0 * rng.float()][rng.below(3)])
+  values = powers.map(power => least * F64.pow(10.0, power))
+  factors = [F64.infinity(), F64.infinity(), 1.0, F64.pow(10.0, 12.0 * rng.float())]
+  curve = curve_of(values, Options {
+    weights: if rng.chance(0.3) { values.map(_ => rng.normal().exp()) } else { none },
+    lower: values[0] / factors[rng.below(4)],
+    upper: values[1] * factors[rng.below(4)],
+    bandwidth: [Bandwidth.silverman, :sheather_jones][rng.below(2)],
+    observations: [none, none, some(3)][rng.below(3)],
+    scale: each(Scale.log, :log_axis),
+  })
+
+  expect_rules(curve, values, rng.float())
+}
+
+test "so does one whose upper limit makes Sheather-Jones choose very wide bumps" {
+  values: List<F64> = [1.0, 4e5, 1e12, 1e12]
+  curve = curve_of(values, Options { scale: :log, upper: 1e16, bandwidth: :sheather_jones })
+  expect curve.bandwidth > 17.0
+  expect_rules(curve, values, 0.9)
+  expect curve.modes()[0].x.ln().is_near(-curve.bandwidth * curve.bandwidth, 1e-3)
+}
+
+test "bumps are refused as too wide where README.md says" {
+  (scale, shift, high, fits, too_wide) = each(
+    (Scale.log, 0.0, 2.0, 14.8, 14.9),
+    (:log, 0.0, 1e12, 14.5, 14.6),
+    (:log, 1.0, 2.0, 4.3, 4.5),
+    (:log_axis, 0.0, 2.0, 78.0, 79.0),
+    (:log_axis, 1.0, 2.0, 9.0, 9.5),
+  )
+
+  (values, options) = ([1.0 - shift, high - shift], Options { scale, shift })
+  expect_rules(curve_of(values, Options { ..options, bandwidth: :fixed(fits) }), values, 0.9)
+  for width in [too_wide, 1e5, F64.max_value()] {
+    wide = Options { ..options, bandwidth: :fixed(width) }
+    expect kde.estimate(values, wide) fails :scale_out_of_range
+    expect_rules(
+      curve_of(values, Options { ..wide, lower: values[0], upper: values[1] }),
+      values,
+      0.9,
+    )
+  }
 }

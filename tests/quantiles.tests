@@ -55,3 +55,8 @@ test "the outer quantiles are the whole region's ends, however light the outer v
   curve = curve_of([-100.0, 0.0, 100.0], Options { ..unit_bumps, weights: [light, 1.0, light] })
   expect_quantiles(curve, [5e-324, 1e-300, 1.0 - 1e-16])
 }
+
+test "a probability that's reached by a value too light for any region gets the lowest quantile" {
+  curve = curve_of([0.0, 1e300], Options { ..unit_bumps, weights: [5e-324, 1.0] })
+  expect_quantiles(curve, [5e-324])
+}

@@ -179,3 +179,16 @@ fn positions(curve: kde.Curve) -> List<F64> {
     + [0.0, 0.37, 1.0].map(p => curve.quantile(p))
     + [curve.points()[0].x]
 }
+
+test "skewed latencies get their two clusters, their median and their tail" {
+  var rng = random.new(1)
+  latencies = List.filled_by(5000, index => {
+    (if index % 10 < 7 { 2.0 } else { 200.0 }) * (0.4 * rng.normal()).exp()
+  })
+
+  curve = curve_of(latencies, Options { scale: each(log_scales), bandwidth: :sheather_jones })
+  sorted = latencies.sorted()
+  expect_close(curve.modes(0.003).map(mode => mode.x), [2.0, 200.0], 0.25)
+  expect curve.cumulative(5.0).is_near(F64(latencies.count(x => x < 5.0)) / 5000.0, 0.005)
+  expect_close([curve.quantile(0.5), curve.quantile(0.99)], [sorted[2500], sorted[4950]], 0.05)
+}
