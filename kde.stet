@@ -66,7 +66,7 @@ pub fn estimate(values: [F64], options: Options = Options {}) -> Estimate fails 
       :point_mass(only) => sample.has_all_weight(only, values, masses)
       :smooth(made) => identical(made.lower, options.lower)
         and identical(made.upper, options.upper)
-        and made.floor == if options.scale == :plain { -F64.infinity() } else { -options.shift }
+        and made.floor == floor_of(options)
         and every only: F64 { not sample.has_all_weight(only, values, masses) }
     }
   }
@@ -130,6 +130,8 @@ fn check_shift(values: [F64], options: Options) fails Problem {
 }
 
 fn fit(values: [F64], weights: [F64], limits: Limits, options: Options) -> Curve {
+  claim if succeeds { result.floor == floor_of(options) }
+
   sorted = Sample(values, weights)
   size = options.observations.map(count => F64(count)) else bandwidth.effective_size(weights)
   along = Axis { scale: options.scale, shift: options.shift }
@@ -157,6 +159,10 @@ spec fn has_usable_bandwidth(options: Options) -> Bool {
 
 spec fn has_usable_shift(options: Options) -> Bool {
   if options.scale == :plain { options.shift == 0.0 } else { 0.0 <= options.shift < F64.infinity() }
+}
+
+spec fn floor_of(options: Options) -> F64 {
+  if options.scale == :plain { -F64.infinity() } else { 0.0 - options.shift }
 }
 
 spec fn lacks_logarithm(value: F64, options: Options) -> Bool {

@@ -68,8 +68,7 @@ pub fn new(sample: Sample, limits: Limits, bandwidth: F64, axis: Axis) -> Curve
   made
 }
 
-// Returns the probability per unit of x, or on :log_axis, per unit of ln(x + shift). A NaN
-// gives NaN.
+// Returns the probability per unit of x, or of ln(x + shift) on :log_axis. A NaN gives NaN.
 pub fn Curve.density(self, x: F64) -> F64 {
   claim if x.is_nan() { result.is_nan() } else { is_density(result) }
   claim if x < @lower or x > @upper or x <= @floor { result == 0.0 }
@@ -111,10 +110,12 @@ pub fn Curve.quantile(self, probability: Share) -> F64 {
 // The cumulative probability can step back by a rounding error, so a search that interpolated could
 // put two close quantiles out of order. This one tries the same values for any two probabilities,
 // until one of them sends the smaller left and the larger right.
+// allow(deep-input): `halvings` starts at 64.
 fn Curve.first_to_reach(self, probability: Share, low: F64, high: F64, halvings: Size) -> F64 {
   require low <= high
 
   claim low <= result <= high
+  decreases halvings
 
   middle = middle_float(low, high)
   if halvings == 0 or not (low < middle < high) { return high }
@@ -123,6 +124,38 @@ fn Curve.first_to_reach(self, probability: Share, low: F64, high: F64, halvings:
     @first_to_reach(probability, low, middle, halvings - 1)
   } else {
     @first_to_reach(probability, middle, high, halvings - 1)
+  }
+}
+
+pub proof fn quantiles_never_fall(curve: Curve, smaller: Share, larger: Share) {
+  require smaller <= larger
+
+  claim if curve.quantile(smaller) returns left {
+    if curve.quantile(larger) returns right { left <= right }
+  }
+
+  whole = curve.extent()
+  searches_keep_order(curve, smaller, larger, whole.low, whole.high, float_bits)
+}
+
+proof fn searches_keep_order(
+  curve: Curve,
+  smaller: Share,
+  larger: Share,
+  low: F64,
+  high: F64,
+  halvings: Size,
+) {
+  require smaller <= larger, low <= high
+
+  claim if curve.first_to_reach(smaller, low, high, halvings) returns left {
+    if curve.first_to_reach(larger, low, high, halvings) returns right { left <= right }
+  }
+
+  middle = middle_float(low, high)
+  if halvings > 0 and low < middle < high {
+    searches_keep_order(curve, smaller, larger, low, middle, halvings - 1)
+    searches_keep_order(curve, smaller, larger, middle, high, halvings - 1)
   }
 }
 
@@ -230,6 +263,7 @@ pub fn Curve.modes(self, min_prominence: Share = 0.0) -> List<Mode> {
 
 // Returns the narrowest region that holds the given probability. Its intervals are sorted and
 // disjoint. If the curve is flat at the threshold, several regions tie, and this is one of them.
+// On :log_axis, it's the narrowest in ln(x + shift).
 pub fn Curve.highest_density_region(self, probability: Share) -> Region {
   claim intervals.are_sorted_and_disjoint(result.intervals)
   claim intervals.lie_within(result.intervals, @least(), @upper)
