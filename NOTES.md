@@ -30,7 +30,7 @@ These hold on every scale. On the log scales, u is ln(x + shift).
   value, and the region for a probability of 1 is finite. The region for 0 has no intervals. On log,
   a bump of width h reaches 9 + 2h bandwidths down, where its density per unit of x is as low as it
   is 9 up. So the two log scales differ in their quantile of 0, and by rounding in `cumulative`. One
-  that's wider than 15 stops 260 powers of ten down, or 9 bandwidths below its peak if that's further.
+  that's wider than 15 stops 260 powers of ten down, but never within 9 bandwidths of its peak.
 - A value whose weight is zero doesn't count as distinct, but still has to be finite and within the
   limits.
 - A weight under about 1e-323 of the largest adds no spread. So if all other values are that light,
@@ -41,7 +41,7 @@ These hold on every scale. On the log scales, u is ln(x + shift).
 - If the quartiles are equal, both bandwidth rules go by the standard deviation alone. Weighted
   quartiles count as equal if they're under a quarter of the way from one value to the next. Any
   quartiles do if their distance is both under a billionth of the larger of their absolute values
-  and under a millionth of the standard deviation. For quartiles of u, the first is just a billionth.
+  and under a millionth of the standard deviation. For those of u, the first is just a billionth.
 - Nothing else treats close values as equal. They're distinct for piles and for point masses, even
   if their logarithms round alike.
 - A shift other than 0 on the plain scale is refused as a bad shift, and not ignored.

@@ -33,6 +33,8 @@ demo/main.stet is a longer example, which draws its curve in the terminal.
 | `lower`, `upper` | none | Hard limits. Values may lie on them. |
 | `bandwidth` | `:silverman` | Silverman's rule is steady, but can run peaks together. `:sheather_jones` follows them more closely, and is the better one for counting modes. `:fixed(width)` sets the bump's standard deviation. |
 | `observations` | from the weights | How many independent observations the sample stands for. **If your weights are counts, pass their total,** or the curve will be too smooth. |
+| `scale` | `:plain` | `:log` or `:log_axis` for skewed data. See "Which scale to choose". |
+| `shift` | 0 | On a log scale, it's added to each value before taking the logarithm, so that a sample can have zeros. The plain scale refuses one. |
 
 With equal weights, no limits and no piles, the two rules follow the formulas of R's `bw.nrd0` and
 `bw.SJ`, except that quartiles which differ only by a rounding error count as equal. The rules then
@@ -46,8 +48,51 @@ wider. A pile keeps all its weight in the curve. Silverman's rule and fixed widt
 piles.
 
 `estimate` fails with a `Problem` that says why if the sample has no weight, a value isn't finite or
-is outside the limits, a weight is negative or isn't finite, an option makes no sense, or the curve
-is too wide or too narrow for 64-bit floats.
+is outside the limits, a weight is negative or isn't finite, an option makes no sense, a value on a
+log scale is at or below −shift, or the curve is too wide or too narrow for 64-bit floats.
+
+## Which scale to choose
+
+No one width suits values that span powers of ten, such as latencies or incomes. Both log scales
+spread the bumps over u = ln(x + shift), and have the same bandwidth and cumulative probability.
+
+| Scale | Choose it for | Density per unit of, and regions narrowest in |
+|-|-|-|
+| `:plain` | Values of about one size, or of either sign. | x |
+| `:log` | Skewed data on an ordinary axis, or its likeliest values in your own units. | x |
+| `:log_axis` | Skewed data on a logarithmic axis, or counting its clusters. | u |
+
+Bandwidths, fixed or reported, are in units of u, so 0.1 is about 10% of x + shift. Every other
+position that you give or get is in your own units. Say that 70% of some latencies are near 2 ms,
+and 30% are near 200 ms:
+
+```stet
+fn report(milliseconds: [F64]) {
+  options = Options { scale: :log_axis, bandwidth: :sheather_jones }
+  :smooth(curve) = kde.estimate(milliseconds, options) else return
+  for mode in curve.modes(min_prominence: 0.05) { Console.print("A cluster at {mode.x} ms") }
+  Console.print("Median {curve.quantile(0.5)} ms, 99th percentile {curve.quantile(0.99)} ms")
+}
+```
+
+That finds both clusters. On `:log` those quantiles are the same, but the slow cluster is spread over
+100 times as many milliseconds, so its prominence is only about 0.004. If some latencies are 0, add
+a `shift` about as large as the smallest that you care about, and `lower: 0.0` to keep the curve off
+negative values.
+
+**How wide a bump can be.** On `:log`, a bump of width h peaks at exp(−h²) times its value, so wide
+ones soon leave the floats. Beyond about these widths, a sample gets `:scale_out_of_range`:
+
+| | `:log` | `:log_axis` |
+|-|-|-|
+| No shift, values near 1 | 14.8, or 14.5 if they span twelve powers of ten | 78 |
+| A shift, and a value at 0 | 4.3 | 9 |
+
+A lower limit above −shift allows more, and with an upper one too, any width will do. In full, a
+curve has to end at a finite x + shift, 9 bandwidths above its highest value, and its chart has to
+start at a float above −shift, 4 bandwidths below its lowest bump's peak. On `:log`, it reaches
+9 + 2h bandwidths below its lowest value. There x + shift has to be over about 1e-300, and over
+1e-308 of what it is at the other end.
 
 ## Where an automatic bandwidth goes wrong
 
@@ -67,9 +112,11 @@ is too wide or too narrow for 64-bit floats.
 
 | Call | Result |
 |-|-|
-| `bandwidth` | The standard deviation of each bump. |
-| `density(x)` | The probability per unit of x. |
+| `bandwidth` | The standard deviation of each bump, in u on a log scale. |
+| `lower`, `upper`, `floor` | Your limits, and −shift, at and below which a curve on a log scale has nothing. On plain, `floor` is −infinity. |
+| `density(x)` | The probability per unit of x, or of u on `:log_axis`. |
 | `cumulative(x)` | The probability of a value up to x. |
+| `quantile(probability)` | An x whose cumulative probability is that, within 1e-9, or the first float to reach it where they're too coarse. Those of 0 and 1 are the outer ends of the region for 1. |
 | `points()` | Points to draw a line through. An outlier can't make them step over a peak. |
 | `modes(min_prominence)` | The peaks from left to right, each with its `x`, `density` and `prominence`. A prominence is how far a peak stands above the valley that leads to a higher one, as a share of the highest peak. Without the argument you get every peak, even a lone outlier's. |
 | `highest_density_region(probability)` | The narrowest `intervals` that hold that probability, and the density `threshold` at their edges. |
@@ -79,14 +126,19 @@ A probability or a prominence that's outside 0 to 1 is the caller's bug, and pan
 A million values take about 0.1 s to estimate, or 0.3 s by Sheather-Jones. That takes two or three
 times as long with limits, and a few seconds if the tails are very long. After that, a density takes
 about a microsecond whatever the sample's size. Modes, regions and points take time in proportion to
-how many bandwidths the curve covers, which is usually a few milliseconds.
+how many bandwidths the curve covers, which is usually a few milliseconds. A quantile takes as long
+as about 65 densities. A log scale adds about 0.03 s for a million values.
 
 ## What's proved, and what's tested
 
-Proved for every call that returns:
+Proved on every scale, for every call that returns:
 - The density is exactly zero outside your limits.
 - The cumulative probability is exactly 0 at and below the lower limit, and exactly 1 at and above
   the upper one.
+- On a log scale, both are exactly 0 at and below −shift, and no mode, point, region or quantile is
+  below it.
+- A quantile is within your limits, and a larger probability never gives a smaller one. That it has
+  the right probability is only tested.
 - No density is negative, whether it comes from `density`, a mode, a point or a region's
   `threshold`. The cumulative probability is never below 0 or above 1. These hold because rounding
   is cut off at those ends, so they say nothing about accuracy.
@@ -99,9 +151,10 @@ Proved for every call that returns:
   itself isn't proved.
 - A sound sample with one distinct value among those that have weight gives a point mass there,
   and no other sample does.
-- Bad values, weights, limits and fixed bandwidths are refused, and an `observations` under 2 never
-  gives a curve. Nothing else is refused, unless it's with `:scale_out_of_range`. Any other
-  `Problem` is true of your input, at the index that it names.
+- Bad values, weights, limits, shifts and fixed bandwidths are refused, as is a value at or below
+  −shift on a log scale, and an `observations` under 2 never gives a curve. Nothing else is refused,
+  unless it's with `:scale_out_of_range`. Any other `Problem` is true of your input, at the index
+  that it names. Bad values, weights and limits are reported before anything about the shift.
 - A curve has the limits that you gave it, and your bandwidth if you fixed one. Its bandwidth is
   above zero.
 - The step that allows for piles never narrows the Sheather-Jones bandwidth, and leaves it exactly
@@ -110,7 +163,7 @@ Proved for every call that returns:
 Checked on every call, so that a bug in the package would panic and not give you a wrong answer.
 That these checks pass is only tested:
 - A density is finite and a cumulative probability isn't NaN, unless you asked about NaN. No mode
-  or point is at NaN, and the highest peak has a finite height above zero.
+  or point is at NaN, and the highest peak has a finite height above zero. A quantile is finite.
 - By the curve's own `cumulative`, a region holds at least its probability, less 1e-9 and 1e-15 for
   each interval. It's empty only for a probability of 0, and each `low` is at most its `high`.
 
@@ -126,4 +179,9 @@ Only tested, mostly against a plain sum over every bump and reflection:
 - That a pile keeps its weight in the curve, that zeros and a cap don't break a hump into false
   modes, and that counts get the same bandwidth as the values written out.
 - That quartiles which differ only by rounding count as equal, and that other close ones don't.
-- That ordinary samples aren't refused for their scale, and that extreme ones cause no panic.
+- That a quantile has its probability, and that those of 0 and 1 are the whole region's ends.
+- The log scales' densities, probabilities, modes, regions, points and quantiles, against the plain
+  sum over the logarithms. That their bandwidths are the plain scale's for the logarithms, and that
+  your unit doesn't matter.
+- That ordinary samples aren't refused for their scale, even if they span twelve powers of ten on a
+  log scale with no shift, and that extreme ones cause no panic.
