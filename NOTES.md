@@ -1,5 +1,11 @@
 # Notes
 
+## Open questions
+- Should a rounded end pass a limit that isn't round? The ticket sends each end to a round number,
+  but rule 2 keeps a region within the limits, and at or above -shift. Rule 2 wins for now: the end
+  stops exactly there, and isn't round. With a lower limit of 0.25, a label to 1 place can start at
+  0.25, and never at 0.2. It holds the same probability either way.
+
 ## Rules that must always hold
 These hold on every scale. On the log scales, u is ln(x + shift).
 
@@ -11,7 +17,7 @@ These hold on every scale. On the log scales, u is ln(x + shift).
    bumps are wider than the limits, and the cumulative probability is its integral. On log axis,
    that's over u.
 4. A region holds the probability that I asked for and is no wider than it has to be, in x, or in u
-   on log axis. Its intervals are sorted and disjoint.
+   on log axis, unless I ask for round ends. Its intervals are always sorted and disjoint.
 5. The modes are the curve's real peaks. Rounding noise never adds one.
 6. If my sample has only one distinct value, I get a point mass and no bandwidth. Otherwise I never
    do.
@@ -24,6 +30,8 @@ These hold on every scale. On the log scales, u is ln(x + shift).
     multiplies every position by it, and leaves the bandwidth, prominences and probabilities alone,
     up to rounding.
 11. A quantile is finite and within my limits, and a larger probability never gives a smaller one.
+12. Round ends never drop any part of the region that I'd get without them, or change its threshold.
+13. If I don't ask for round ends, they change no answer and cost no time.
 
 ## Other rules that a user would notice
 - A bump is taken as zero from about 9 bandwidths out, so the density is exactly zero far from every
@@ -65,8 +73,14 @@ These hold on every scale. On the log scales, u is ln(x + shift).
   cluster that's ten powers of ten above another, though regions still take it in.
 - Of two equally high peaks, the left one gets the full prominence. Peaks within about 1e-12 of each
   other's height count as equal, and are given the same density.
-- A region's ends are rounded outward. So where the floats are coarse beside the bandwidth, it can
-  hold more than was asked for, but not less.
+- Even without `places`, a region's ends go outward to a float. So where the floats are coarse
+  beside the bandwidth, it can hold more than was asked for, but not less.
+- With `places`, from -15 to 15, each low end goes down to the nearest round number and each high
+  end goes up, unless it's round already. A round number is the float nearest to a decimal with that
+  many places, in x on every scale. A round zero is never -0, even at a limit of -0.
+- Intervals that overlap or touch once their ends are round become one.
+- Every region reports the probability that its intervals hold by `cumulative`, with or without
+  `places`. A rounding error never takes it below 0 or above 1.
 - Every end of a region and every point of a chart is finite. So a sample that has the largest
   float, or its negative, is refused for its scale unless there's a limit on that side.
 - The cumulative probability can step back by a rounding error between two very close arguments.
