@@ -5,6 +5,7 @@ pub module
 import ./src/axis { Axis }
 import ./src/bandwidth
 import ./src/curve
+import ./src/decimals
 import ./src/intervals
 import ./src/mixture { ScaleOutOfRange }
 import ./src/piles
@@ -17,6 +18,7 @@ pub type Mode = curve.Mode
 pub type Region = curve.Region
 pub type Interval = intervals.Interval
 pub type Share = curve.Share
+pub type Places = decimals.Places
 pub type Problem = problem.Problem
 pub type Scale = axis.Scale
 

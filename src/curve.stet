@@ -1,5 +1,6 @@
 // A smooth density, and the questions that a caller can ask of it.
 import ./axis { Axis }
+import ./decimals { Places }
 import ./densest { Stretch }
 import ./grid
 import ./hills { Hill }
@@ -36,8 +37,9 @@ pub type Share = F64 where 0.0 <= it <= 1.0
 // peak, as a share of the highest peak's density. The highest peak's prominence is 1.
 pub data Mode { x: F64, density: F64, prominence: F64 }
 
-// The density is at least `threshold` in the intervals, and at most `threshold` outside them.
-pub data Region { intervals: List<Interval>, threshold: F64 }
+// The density is at most `threshold` outside the intervals, and at least `threshold` in them, apart
+// from what round ends add. `probability` is what they hold, by the curve's `cumulative`.
+pub data Region { intervals: List<Interval>, threshold: F64, probability: Share }
 
 pub data Point { x: F64, density: F64 }
 
@@ -264,7 +266,10 @@ pub fn Curve.modes(self, min_prominence: Share = 0.0) -> List<Mode> {
 // Returns the narrowest region that holds the given probability. Its intervals are sorted and
 // disjoint. If the curve is flat at the threshold, several regions tie, and this is one of them.
 // On :log_axis, it's the narrowest in ln(x + shift).
-pub fn Curve.highest_density_region(self, probability: Share) -> Region {
+//
+// For a label, pass `places` to widen it until its ends have that many decimal places. An end still
+// stops at a limit or the floor, even one that isn't round.
+pub fn Curve.highest_density_region(self, probability: Share, places: Places? = none) -> Region {
   claim intervals.are_sorted_and_disjoint(result.intervals)
   claim intervals.lie_within(result.intervals, @least(), @upper)
   claim is_density(result.threshold)
@@ -275,7 +280,8 @@ pub fn Curve.highest_density_region(self, probability: Share) -> Region {
     >= probability - (1e-9 + 1e-15 * F64(result.intervals.size))
 
   part = densest.part(@mixture, probability)
-  joined = @intervals_of(part.stretches)
+  narrowest = @intervals_of(part.stretches)
+  joined = if places is some(count) { @with_round_ends(narrowest, count) } else { narrowest }
   held = joined.sum(interval => @cumulative(interval.high) - @cumulative(interval.low))
 
   // That sum rounds at each interval.
@@ -284,7 +290,21 @@ pub fn Curve.highest_density_region(self, probability: Share) -> Region {
     panic("the densest part holds the probability that was asked for")
   }
 
-  Region { intervals: joined, threshold: @mixture.density_of(part.level) }
+  Region {
+    intervals: joined,
+    threshold: @mixture.density_of(part.level),
+    // As in `cumulative`, rounding can leave the sum just outside the range of a probability.
+    probability: held.clamp(0.0, 1.0),
+  }
+}
+
+// Moves each end outward to a round number, but not past a limit, and joins the intervals that
+// meet.
+fn Curve.with_round_ends(self, narrowest: [Interval], places: Places) -> List<Interval> {
+  intervals.union(narrowest.map(interval => Interval {
+    low: decimals.round_down(interval.low, places).clamp(@least(), @upper),
+    high: decimals.round_up(interval.high, places).clamp(@least(), @upper),
+  }))
 }
 
 fn Curve.intervals_of(self, stretches: [Stretch]) -> List<Interval> {
