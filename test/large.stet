@@ -17,14 +17,25 @@ fn run(name: Str, values: [F64], options: Options) {
   counted = Clock.monotonic()
   intervals = curve.highest_density_region(0.9).intervals
   enclosed = Clock.monotonic()
+  label = curve.highest_density_region(0.9, places: 1)
+  rounded = Clock.monotonic()
   points = curve.points()
   Console.print(
     "{name}: estimate {built - started}, {modes.size} modes {counted - built}, "
-      + "region {enclosed - counted}, {points.size} points {Clock.monotonic() - enclosed}"
+      + "region {enclosed - counted}, with round ends {rounded - enclosed}, "
+      + "{points.size} points {Clock.monotonic() - rounded}"
   )
 
   held = intervals.sum(interval => curve.cumulative(interval.high) - curve.cumulative(interval.low))
   if not held.is_near(0.9, 1e-9) { fail WrongAnswer { what: "{name}: the region holds {held}" } }
+
+  if label.probability < held - 1e-9 {
+    fail WrongAnswer { what: "{name}: the rounded region holds {label.probability}" }
+  }
+
+  for end in label.intervals.flat_map(interval => [interval.low, interval.high]) {
+    if end.to_fixed(1).to_float() != end { fail WrongAnswer { what: "{name}: {end} isn't round" } }
+  }
 
   below = curve.cumulative(curve.quantile(0.99))
   if not below.is_near(0.99, 1e-9) {

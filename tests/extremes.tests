@@ -1,6 +1,7 @@
 // Checks the rules on input from the ends of the floats' range, where a plain sum is no guide.
 import kde { Bandwidth, Curve, Options, Scale }
 import random
+import ./labels { expect_round_ends }
 import ./plain { curve_of }
 import ./quantiles { expect_quantiles }
 
@@ -34,6 +35,7 @@ fn expect_rules(curve: Curve, values: [F64], probability: F64) {
   }
 
   expect held >= probability - 1e-9
+  for places in [-15, 0, 15] { expect_round_ends(curve, probability, places) }
   expect_quantiles(curve, [5e-324, 0.25, probability, 1.0 - 1e-16])
 }
 
