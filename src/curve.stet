@@ -273,6 +273,10 @@ pub fn Curve.highest_density_region(self, probability: Share, places: Places? = 
   claim intervals.are_sorted_and_disjoint(result.intervals)
   claim intervals.lie_within(result.intervals, @least(), @upper)
   claim is_density(result.threshold)
+  claim result.probability
+    == result.intervals
+      .sum(interval => @cumulative(interval.high) - @cumulative(interval.low))
+      .clamp(0.0, 1.0)
 
   // The search isn't proved, so these two hold because its answer is checked.
   claim result.intervals.is_empty() == (probability == 0.0)
@@ -301,10 +305,24 @@ pub fn Curve.highest_density_region(self, probability: Share, places: Places? = 
 // Moves each end outward to a round number, but not past a limit, and joins the intervals that
 // meet.
 fn Curve.with_round_ends(self, narrowest: [Interval], places: Places) -> List<Interval> {
+  proved require intervals.lie_within(narrowest, @least(), @upper)
+
+  claim intervals.are_sorted_and_disjoint(result) and intervals.lie_within(result, @least(), @upper)
+  claim every interval in narrowest { intervals.contain(result, interval) }
+
   intervals.union(narrowest.map(interval => Interval {
     low: decimals.round_down(interval.low, places).clamp(@least(), @upper),
     high: decimals.round_up(interval.high, places).clamp(@least(), @upper),
   }))
+}
+
+pub proof fn round_ends_drop_nothing(curve: Curve, probability: Share, places: Places) {
+  claim if curve.highest_density_region(probability) returns narrowest {
+    if curve.highest_density_region(probability, places) returns rounded {
+      rounded.threshold == narrowest.threshold
+        and every interval in narrowest.intervals { intervals.contain(rounded.intervals, interval) }
+    }
+  }
 }
 
 fn Curve.intervals_of(self, stretches: [Stretch]) -> List<Interval> {
