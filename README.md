@@ -15,8 +15,8 @@ fn main() {
     :smooth(curve) => {
       Console.print("{curve.modes(min_prominence: 0.05).size} peaks")
       Console.print("{curve.cumulative(5.0).to_fixed(2)} of calls take under 5 minutes")
-      for interval in curve.highest_density_region(0.8).intervals {
-        Console.print("{interval.low.to_fixed(1)} to {interval.high.to_fixed(1)}")
+      for interval in curve.highest_density_region(0.8, places: 1).intervals {
+        Console.print("{interval.low} to {interval.high}")
       }
     }
   }
@@ -119,15 +119,38 @@ start at a float above −shift, 4 bandwidths below its lowest bump's peak. On `
 | `quantile(probability)` | An x whose cumulative probability is that, within 1e-9, or the first float to reach it where they're too coarse. Those of 0 and 1 are the outer ends of the region for 1. |
 | `points()` | Points to draw a line through. An outlier can't make them step over a peak. |
 | `modes(min_prominence)` | The peaks from left to right, each with its `x`, `density` and `prominence`. A prominence is how far a peak stands above the valley that leads to a higher one, as a share of the highest peak. Without the argument you get every peak, even a lone outlier's. |
-| `highest_density_region(probability)` | The narrowest `intervals` that hold that probability, and the density `threshold` at their edges. |
+| `highest_density_region(probability, places)` | The narrowest `intervals` that hold that probability, the density `threshold` at their edges, and the `probability` that they really hold. `places` is optional, and widens them to round ends. See "Round ends for a label". |
 
-A probability or a prominence that's outside 0 to 1 is the caller's bug, and panics.
+A probability or a prominence that's outside 0 to 1 is the caller's bug, and panics. So is a number
+of places that's outside −15 to 15.
 
 A million values take about 0.1 s to estimate, or 0.3 s by Sheather-Jones. That takes two or three
 times as long with limits, and a few seconds if the tails are very long. After that, a density takes
 about a microsecond whatever the sample's size. Modes, regions and points take time in proportion to
 how many bandwidths the curve covers, which is usually a few milliseconds. A quantile takes as long
 as about 65 densities. A log scale adds about 0.03 s for a million values.
+
+## Round ends for a label
+
+If you round a region's ends yourself, it can hold less than your label says. Pass `places`, and
+each low end goes down to a round number, and each high end goes up. With 0 you get whole numbers,
+and with −3, thousands, in your own units on any scale.
+
+```stet
+fn print_label() {
+  :smooth(curve) = kde.estimate([0.0, 10.0], Options { bandwidth: :fixed(1.0) }) else return
+  region = curve.highest_density_region(0.9, places: 1)
+  ranges = region.intervals.map(interval => "from {interval.low} to {interval.high}")
+  Console.print("{(100.0 * region.probability).floor()}% lie {ranges.join(" or ")}")
+}
+```
+
+That prints `91% lie from -1.7 to 1.7 or from 8.3 to 11.7`. The region is a little wider than the
+narrowest, and its `probability` says what it holds now. Its `threshold` is still the narrowest's.
+
+Intervals that come to touch or overlap are joined. **An end never passes a limit or −shift,** so if
+that isn't round, an end that stops there isn't either. With a lower limit of 0.25, a label to 1
+place can start at 0.25. So print the ends as they are, and don't round them again with `to_fixed`.
 
 ## What's proved, and what's tested
 
@@ -149,6 +172,11 @@ Proved on every scale, for every call that returns:
 - A region's intervals are sorted, disjoint and within the limits. They include every stretch that
   the search for the densest part found, and joining those fills no gap between them. The search
   itself isn't proved.
+- With round ends, they're still sorted, disjoint and within the limits, and the threshold is the
+  same. They include all of the region that you'd get without, given that each end was rounded
+  outward, which is checked on every call. That they're the nearest round numbers is only tested.
+- A region's `probability` is what its intervals hold by the curve's `cumulative`, cut off at 0
+  and 1.
 - A sound sample with one distinct value among those that have weight gives a point mass there,
   and no other sample does.
 - Bad values, weights, limits, shifts and fixed bandwidths are refused, as is a value at or below
@@ -166,11 +194,14 @@ That these checks pass is only tested:
   or point is at NaN, and the highest peak has a finite height above zero. A quantile is finite.
 - By the curve's own `cumulative`, a region holds at least its probability, less 1e-9 and 1e-15 for
   each interval. It's empty only for a probability of 0, and each `low` is at most its `high`.
+- Rounding to `places` never raises a low end, or lowers a high one.
 
 Only tested, mostly against a plain sum over every bump and reflection:
 - The values of the density and the cumulative probability, to 1e-12 on small samples (for the
   density, per bandwidth), and that the density integrates to one.
 - That a region holds its probability to 1e-9 by the plain sum, and is the narrowest that does.
+- That round ends are the nearest round numbers outward, or else a limit or −shift, against a search
+  of the decimals. That they're finite, and that a zero among them has no minus sign.
 - That the modes are the curve's peaks, in order, and their densities and prominences.
 - That the line through a chart's points stays within 0.2% of the curve's height, and that a
   chart's and a region's ends are finite.
