@@ -154,52 +154,57 @@ place can start at 0.25. So print the ends as they are, and don't round them aga
 
 ## What's proved, and what's tested
 
+The proofs are about limits, signs, order and bad input. **They don't say that the curve fits your
+sample.** Its shape, the width of its bumps, and where its modes, quantiles and regions lie are only
+tested. So is that a call doesn't panic.
+
 Proved on every scale, for every call that returns:
 - The density is exactly zero outside your limits.
 - The cumulative probability is exactly 0 at and below the lower limit, and exactly 1 at and above
   the upper one.
-- On a log scale, both are exactly 0 at and below −shift, and no mode, point, region or quantile is
-  below it.
-- A quantile is within your limits, and a larger probability never gives a smaller one. That it has
-  the right probability is only tested.
+- On a log scale, the density and the cumulative probability are exactly 0 at and below −shift, and
+  no mode, point, region or quantile is below it.
+- A quantile is within your limits, and a larger probability never gives a smaller one.
 - No density is negative, whether it comes from `density`, a mode, a point or a region's
-  `threshold`. The cumulative probability is never below 0 or above 1. These hold because rounding
-  is cut off at those ends, so they say nothing about accuracy.
+  `threshold`. The cumulative probability is never below 0 or above 1. These hold because an answer
+  is cut off at those bounds.
 - A chart has at least one point. Its points ascend within the limits, and each has the curve's
   density at its `x`.
 - No mode is outside the limits, or less prominent than you asked for. There's always one whose
-  prominence is 1.
-- A region's intervals are sorted, disjoint and within the limits. They include every stretch that
-  the search for the densest part found, and joining those fills no gap between them. The search
-  itself isn't proved.
-- With round ends, they're still sorted, disjoint and within the limits, and the threshold is the
-  same. They include all of the region that you'd get without, given that each end was rounded
-  outward, which is checked on every call. That they're the nearest round numbers is only tested.
+  prominence is 1. That no peak is missed or invented is only tested.
+- A region's intervals are sorted, disjoint and within the limits, with or without round ends. That
+  they cover the densest part of the curve, and leave out the rest, is only tested.
+- Round ends don't change a region's threshold, or drop any part of it. The second relies on each
+  end going outward, which is checked on every call.
 - A region's `probability` is what its intervals hold by the curve's `cumulative`, cut off at 0
   and 1.
-- A sound sample with one distinct value among those that have weight gives a point mass there,
-  and no other sample does.
+- With valid input, you get a point mass exactly when one distinct value has all the weight, and
+  it's at that value.
 - Bad values, weights, limits, shifts and fixed bandwidths are refused, as is a value at or below
-  −shift on a log scale, and an `observations` under 2 never gives a curve. Nothing else is refused,
-  unless it's with `:scale_out_of_range`. Any other `Problem` is true of your input, at the index
-  that it names. Bad values, weights and limits are reported before anything about the shift.
-- A curve has the limits that you gave it, and your bandwidth if you fixed one. Its bandwidth is
-  above zero.
-- The step that allows for piles never narrows the Sheather-Jones bandwidth, and leaves it exactly
-  as it is if it finds no pile. Finding piles, and how far they widen it, are only tested.
+  −shift on a log scale. An `observations` under 2 never gives a curve.
+- Valid input is never refused, except with `:scale_out_of_range`. That ordinary samples don't get
+  that is only tested.
+- Every other `Problem` is true of your input, at the index that it names. Bad values, weights and
+  limits are reported before anything about the shift.
+- A curve reports the limits that you gave it, and your bandwidth if you fixed one. The bandwidth
+  that it reports is above zero.
+- Allowing for piles never narrows the Sheather-Jones bandwidth, and changes nothing if no pile is
+  found. Finding piles, how far they widen it, and that your curve gets that width are only tested.
 
 Checked on every call, so that a bug in the package would panic and not give you a wrong answer.
 That these checks pass is only tested:
 - A density is finite and a cumulative probability isn't NaN, unless you asked about NaN. No mode
   or point is at NaN, and the highest peak has a finite height above zero. A quantile is finite.
-- By the curve's own `cumulative`, a region holds at least its probability, less 1e-9 and 1e-15 for
-  each interval. It's empty only for a probability of 0, and each `low` is at most its `high`.
+- By the curve's own `cumulative`, a region holds at least the probability that you asked for, less
+  1e-9 and a further 1e-15 for each interval. It's empty only if you asked for 0, and each `low` is
+  at most its `high`.
 - Rounding to `places` never raises a low end, or lowers a high one.
 
 Only tested, mostly against a plain sum over every bump and reflection:
 - The values of the density and the cumulative probability, to 1e-12 on small samples (for the
   density, per bandwidth), and that the density integrates to one.
-- That a region holds its probability to 1e-9 by the plain sum, and is the narrowest that does.
+- That a region without round ends holds the probability that you asked for, to 1e-9 by the plain
+  sum, and is the narrowest that does.
 - That round ends are the nearest round numbers outward, or else a limit or −shift, against a search
   of the decimals. That they're finite, and that a zero among them has no minus sign.
 - That the modes are the curve's peaks, in order, and their densities and prominences.
