@@ -1,10 +1,7 @@
 # Notes
 
 ## Open questions
-- Should a rounded end pass a limit that isn't round? The ticket sends each end to a round number,
-  but rule 2 keeps a region within the limits, and at or above -shift. Rule 2 wins for now: the end
-  stops exactly there, and isn't round. With a lower limit of 0.25, a label to 1 place can start at
-  0.25, and never at 0.2. It holds the same probability either way.
+None.
 
 ## Rules that must always hold
 These hold on every scale. On the log scales, u is ln(x + shift).

@@ -90,6 +90,11 @@ test "an end stops at a limit that isn't round" {
   expect_region(curve.highest_density_region(each(0.5, 1.0), places: 0), "0.25 to 2.75", 1.0)
 }
 
+test "when one end stops at such a limit, the other is still round" {
+  curve = curve_of([0.4, 1.0], Options { bandwidth: :fixed(0.2), lower: 0.25 })
+  expect_region(curve.highest_density_region(0.9, places: 1), "0.25 to 1.2", 0.920657)
+}
+
 test "on a log scale, an end stops at -shift" {
   options = Options { scale: each(Scale.log, :log_axis), shift: 0.25, bandwidth: :fixed(0.1) }
   region = curve_of([0.0, 0.1], options).highest_density_region(0.9, places: 0)
