@@ -104,6 +104,11 @@ start at a float above −shift, 4 bandwidths below its lowest bump's peak. On `
   or more helps.
 - **Larger rounding errors, and piles whose copies differ by rounding, still give needles.** The
   differences between timestamps near 1.7e9 have such errors. Round the values first.
+- **One stray value far from a tight cluster of large ones can ruin its curve.** A thousand
+  timestamps within a few seconds of 1.7e9 get a bandwidth of 0.074. Add one that's missing and
+  stored as 0, and they get 12,144,722, with no warning. Their quartiles then look as if they differ
+  only by a rounding error, and count as equal. Drop such values, or subtract a time near the burst
+  from all of the values.
 - **A pile in the middle with just under half of the weight still gives false modes.** It pulls the
   quartiles together, which narrows Silverman's rule, and Sheather-Jones is widened no further than
   that. Estimate the sample without the pile, and pass that curve's bandwidth as a fixed width.

@@ -1,7 +1,7 @@
 // Values that were meant to be equal often differ by a rounding error.
 import kde { Bandwidth, Options }
 import random
-import ./plain { Plain, curve_of }
+import ./plain { Plain, curve_of, expect_close, hump }
 import ./textbook
 
 test "quartiles that differ only by rounding count as equal" {
@@ -27,6 +27,15 @@ test "intervals between logged times get the curve that they would if they were 
 test "quartiles still count if they're close beside only their size, or only the deviation" {
   values = each([0.0, 1.0, 2.0, 3.0, 100.0].map(x => x + 1e15), [0.0, 1.0, 2.0, 3.0, 1e100])
   expect curve_of(values, Options {}).bandwidth.is_near(0.973585, 1e-6)
+}
+
+test "a timestamp stored as 0 ruins a burst's bandwidth, and README.md's ways round it work" {
+  burst = hump(1000).map(t => 1.7e9 + t / 5.0)
+  expect_close([curve_of(burst + [0.0], Options {}).bandwidth], [12_144_722.0])
+  expect curve_of(burst, Options {}).bandwidth.is_near(0.074, 5e-4)
+
+  moved = (burst + [0.0]).map(time => time - 1.7e9)
+  expect_close([curve_of(moved, Options {}).bandwidth], [0.0741235])
 }
 
 test "two values that differ only by rounding aren't a point mass" {
