@@ -1,5 +1,6 @@
 // Importance sampling gives many values that weigh next to nothing beside the others.
-import kde { Bandwidth, Options }
+import kde { Bandwidth, Options, Scale }
+import random
 import ./logged { ends_of }
 import ./plain { curve_of, expect_close, grid }
 
@@ -30,4 +31,37 @@ test "light values don't part them from below, or on a log axis" {
 test "light values don't join quartiles that are apart" {
   options = Options { weights: weights_of(70.0, each(0.0, 1e-30, 1e-9), 30.0) }
   expect_close([curve_of(values_from(0.0), options).bandwidth], [20.4644])
+}
+
+// Returns ascending values, and their weights. One often has about enough to hold both quartiles.
+fn lopsided(edit rng: random.Rng) -> (List<F64>, List<F64>) {
+  values = List.filled_by(2 + rng.below(6), _ => rng.normal().exp()).sorted()
+  unevenness = [0.0, 1.0, 5.0][rng.below(3)]
+  var weights = values.map(_ => (unevenness * rng.normal()).exp())
+  weights[rng.below(values.size)] = weights.sum() * (0.5 + 6.0 * rng.float())
+  (values, weights)
+}
+
+test "any number of light values between the others leave the bandwidth alone" (seed: Int) {
+  var rng = random.new(seed)
+  (values, weights) = lopsided(edit rng)
+
+  // They fill any part of the range, from a sliver beside one value to all of it.
+  (from, to) = (values[rng.below(values.size)], values[rng.below(values.size)])
+  reach = [1.0, rng.float(), 1e-6][rng.below(3)]
+  added = List.filled_by([1, 30, 1000][rng.below(3)], _ => from + (to - from) * reach * rng.float())
+  lightest = weights.min() else panic("expected a weight")
+  light = lightest * F64.pow(10.0, -9.0 - 30.0 * rng.float()) / F64(added.size)
+
+  // Light values can change what's a pile, which takes more than 10 observations.
+  (bandwidth, observations) = each<(Bandwidth, Int?)>(
+    (:silverman, none),
+    (:silverman, some(2 + rng.below(100))),
+    (:sheather_jones, some(2 + rng.below(9))),
+  )
+
+  options = Options { weights, bandwidth, observations, scale: Scale.all[rng.below(3)] }
+  with_added = Options { ..options, weights: weights + added.map(_ => light * rng.float()) }
+  expected = curve_of(values, options).bandwidth
+  expect_close([curve_of(values + added, with_added).bandwidth], [expected], 1e-6)
 }
