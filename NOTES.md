@@ -29,6 +29,8 @@ These hold on every scale. On the log scales, u is ln(x + shift).
 11. A quantile is finite and within my limits, and a larger probability never gives a smaller one.
 12. Round ends never drop any part of the region that I'd get without them, or change its threshold.
 13. If I don't ask for round ends, they change no answer and cost no time.
+14. Adding values between the others, which together weigh next to nothing beside the lightest of
+    those, leaves Silverman's bandwidth next to unchanged.
 
 ## Other rules that a user would notice
 - A bump is taken as zero from about 9 bandwidths out, so the density is exactly zero far from every
@@ -44,9 +46,12 @@ These hold on every scale. On the log scales, u is ln(x + shift).
 - By default, weights count as Kish's effective number of observations, and never as fewer than 2.
   With two distinct values, an `observations` under 2 is refused.
 - If the quartiles are equal, both bandwidth rules go by the standard deviation alone. Weighted
-  quartiles count as equal if they're under a quarter of the way from one value to the next. Any
-  quartiles do if their distance is both under a billionth of the larger of their absolute values
-  and under a millionth of the standard deviation. For those of u, the first is just a billionth.
+  quartiles count as equal if they're under a quarter of a step apart. Any quartiles do if their
+  distance is both under a billionth of the larger of their absolute values and under a millionth of
+  the standard deviation. For those of u, the first is just a billionth.
+- Each distinct value makes one such step, half on each side of it. If it has under a thousandth
+  both of one observation and of the largest weight that I gave, it makes less, in proportion to its
+  weight. It's still a pile's neighbor, however light it is.
 - Nothing else treats close values as equal. They're distinct for piles and for point masses, even
   if their logarithms round alike.
 - A shift other than 0 on the plain scale is refused as a bad shift, and not ignored.

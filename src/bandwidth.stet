@@ -4,7 +4,7 @@ import math { pi }
 import ./cell { Order }
 import ./mixture { Mixture, ScaleOutOfRange }
 import ./roots
-import ./sample { Limits, Sample }
+import ./sample { Limits, Observation, Sample }
 
 // A mixture whose roughness is under this is flat, apart from rounding noise.
 const flat_roughness = 1e-20
@@ -15,6 +15,9 @@ const least_growth = 1.01
 // A share of a gap that's under this comes from rounding a rank. Even that much of the gap to a
 // wild outlier would swamp the rest.
 const rank_error = 1e-6
+
+// A value is light if it has under this share both of one observation and of the largest weight.
+const light_share = 1e-3
 
 // Returns how many independent observations the weights are worth, by Kish's formula. That's the
 // number of values when the weights are equal.
@@ -164,25 +167,31 @@ fn standard_deviation(sample: Sample, size: F64) -> F64 {
 // Adds up the part of each gap between values that lies between the quartiles. The lower one is
 // measured from the first such gap, since from a far outlier it would be lost to rounding.
 fn quartiles_of(sample: Sample, size: F64) -> Quartiles {
-  var weight_below = 0.0, lower = 0.0, distance = 0.0, gaps_spanned = 0.0
+  var weight_below = 0.0, lower = 0.0, distance = 0.0, steps = 0.0
   for index in 1..sample.observations.size {
-    previous = sample.observations[index - 1]
+    (previous, next) = (sample.observations[index - 1], sample.observations[index])
     weight_below += previous.weight
     rank = weight_below * (size / sample.total_weight)
     share_below = share_of_gap_below(0.25, rank, size)
     share = share_of_gap_below(0.75, rank, size) - share_below
     if share > rank_error {
-      gap = sample.observations[index].value - previous.value
-      if gaps_spanned == 0.0 { lower = previous.value }
+      gap = next.value - previous.value
+      if distance == 0.0 { lower = previous.value }
       lower += share_below * gap
       distance += share * gap
-      gaps_spanned += share
+      steps += share * (step_of(previous, sample, size) + step_of(next, sample, size)) / 2.0
     }
   }
 
-  // Without weights, quartiles that differ are at least a quarter of a gap apart. Weights can put
+  // Without weights, quartiles that differ are at least a quarter of a step apart. Weights can put
   // them any sliver apart, which would make the bandwidth tiny, so those count as equal.
-  Quartiles { lower, distance: if gaps_spanned < 0.25 - rank_error { 0.0 } else { distance } }
+  Quartiles { lower, distance: if steps < 0.25 - rank_error { 0.0 } else { distance } }
+}
+
+// Each value makes one step, half on each side of it. A light one makes less, in proportion to its
+// weight, so a gap is still one step however many values of next to no weight lie in it.
+fn step_of(item: Observation, sample: Sample, size: F64) -> F64 {
+  min(item.weight * max(size / sample.total_weight, 1.0) / light_share, 1.0)
 }
 
 // Returns how much of a gap between two values lies below a quantile, given that `rank` of the

@@ -45,7 +45,8 @@ fn bandwidth_of_rest(sample: Sample, limits: Limits, size: F64) -> F64? {
   if weights.count(weight => weight > 0.0) < 2 { return none }
 
   // A new sample scales its weights up again, so a rest that's very light doesn't underflow.
-  rest = Sample { ..Sample(values, weights), is_logged: sample.is_logged }
+  // It mustn't scale them down, or one value's ties could make the others look light.
+  rest = Sample { ..Sample(values, weights, max_unit: 1.0), is_logged: sample.is_logged }
   rest_size = max(size * (weights.sum() / sample.total_weight), 2.0)
   width = bandwidth.sheather_jones(rest, limits, rest_size) catch ScaleOutOfRange(_) { return none }
 

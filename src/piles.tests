@@ -33,6 +33,13 @@ test "the rest keeps a value that would be a pile without the first one" {
   expect (width / expected).is_near(1.0, 1e-7)
 }
 
+test "ties in the rest don't make its other values light" {
+  rest = List.filled(4325, 0.0) + List.filled_by(675, index => F64(index + 1))
+  values = rest + List.filled(45_000, 1000.0)
+  expected = bandwidth.sheather_jones(Sample(rest, rest.map(_ => 1.0)), unlimited, 2.0)
+  expect bandwidth_of_rest(Sample(values, values.map(_ => 1.0)), unlimited, 20.0) == expected
+}
+
 test "a rest that weighs next to nothing stands for two observations" {
   light = each(1e-3, 1e-200)
   sample = Sample([0.0, 1.0, 2.0, 4.0], [1.0, light, light, light])

@@ -84,14 +84,16 @@ pub fn only_value(values: [F64], weights: [F64]) -> F64? {
 }
 
 // Takes input that has passed `check`. Values with no weight are left out, and ties are merged.
-pub fn Sample.new(values: [F64], weights: [F64]) -> Sample {
+// Weights are divided by the largest, or by `max_unit` if that's less.
+pub fn Sample.new(values: [F64], weights: [F64], max_unit: F64 = F64.infinity()) -> Sample {
   require values.size == weights.size
 
   heaviest = weights.max() else panic("a checked sample isn't empty")
+  unit = min(heaviest, max_unit)
   var sorted = List<Observation>()
   for index, value in values {
     if weights[index] > 0.0 {
-      sorted.push(Observation { value, weight: weights[index] / heaviest })
+      sorted.push(Observation { value, weight: weights[index] / unit })
     }
   }
 

@@ -2,7 +2,8 @@
 import kde { Bandwidth, Options, Scale }
 import random
 import ./logged { ends_of }
-import ./plain { curve_of, expect_close, grid }
+import ./plain { Plain, curve_of, expect_close, grid }
+import ./textbook
 
 // Returns a first value, and then the whole numbers from 50 to 100.
 fn values_from(first: F64) -> List<F64> { [first] + grid(50.0, 100.0, 50) }
@@ -64,4 +65,44 @@ test "any number of light values between the others leave the bandwidth alone" (
   with_added = Options { ..options, weights: weights + added.map(_ => light * rng.float()) }
   expected = curve_of(values, options).bandwidth
   expect_close([curve_of(values + added, with_added).bandwidth], [expected], 1e-6)
+}
+
+test "a value counts in full from a thousandth of an observation" {
+  // The upper quartile is 0.13 of the way along the first gap, and nearly as far along the second.
+  (weight, are_apart) = each((5e-4, true), (4e-4, false))
+  (values, weights) = ([0.0, 1.0, 2.0], [0.81, weight, 0.19 - weight])
+  deviation = textbook.deviation(Plain { values, weights, bandwidth: 1.0 }, 2.0)
+  spread = if are_apart { 0.259 / 1.34 } else { deviation }
+  expect_close(
+    [curve_of(values, Options { weights }).bandwidth],
+    [0.9 * spread * F64.pow(2.0, -0.2)],
+  )
+}
+
+test "values that are fairly light count in part, as the textbook version has it" (seed: Int) {
+  var rng = random.new(seed), (values, weights) = lopsided(edit rng)
+  light = weights.sum() * F64.pow(10.0, -2.0 - 3.0 * rng.float())
+  for _ in 0..rng.below(30) {
+    values.push(rng.normal().exp())
+    weights.push(light * rng.float())
+  }
+
+  observations = each(none, some(2), some(5))
+  size = textbook.size_of(weights, observations)
+  spread = textbook.spread(Plain { values, weights, bandwidth: 1.0 }, size, 1.34)
+  chosen = curve_of(values, Options { weights, observations }).bandwidth
+  expect_close([chosen], [0.9 * spread * size.pow(-0.2)], 1e-9)
+}
+
+test "without weights no value is light, however few the observations" {
+  // The upper quartile is 0.02, 0.0196, 0.0192 and so on of the way along each gap.
+  values = List.filled(4325, 0.0) + grid(1.0, 675.0, 674)
+  expected = 0.9 * 0.51 / 1.34 * F64.pow(2.0, -0.2)
+  expect_close([curve_of(values, Options { observations: 2 }).bandwidth], [expected])
+}
+
+test "nor is one that stands for an observation, however large the other counts" {
+  options = Options { weights: [1.0, 2_999_999.0, 1.0, 999_999.0], observations: 4_000_000 }
+  expected = 0.9 * 0.25 / 1.34 * F64.pow(4e6, -0.2)
+  expect_close([curve_of([-1.0, 0.0, 1.0, 2.0], options).bandwidth], [expected])
 }

@@ -28,9 +28,15 @@ pub fn deviation(model: Plain, size: F64) -> F64 {
 }
 
 pub fn spread(model: Plain, size: F64, normal_range: F64) -> F64 {
-  // The quartiles count as equal if they're under a quarter of the way from one value to the next.
-  distinct = distinct_values(model)
-  places = model.values.map(value => F64(distinct.count(other => other < value)))
+  // The quartiles count as equal if they're under a quarter of a step apart. Each distinct value is
+  // in the middle of its own step, which is shorter if the value is light.
+  largest = model.weights.max() else panic("expected a weight")
+  light = min(largest, model.weights.sum() / size) / 1000.0
+  steps = distinct_values(model).map(value => (value, min(weight_at(model, value) / light, 1.0)))
+  places = model.values.map(value => steps.sum(((other, step)) => {
+    if other < value { step } else if other == value { step / 2.0 } else { 0.0 }
+  }))
+
   if quartile_distance(Plain { ..model, values: places }, size) < 0.249999 {
     return deviation(model, size)
   }
