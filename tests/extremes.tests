@@ -141,6 +141,15 @@ test "awkward input keeps the rules on a log scale" (seed: Int) {
   }
 }
 
+test "a sample among the smallest floats has its region on a log axis" {
+  options = Options { scale: :log_axis, lower: 0.0, shift: 5e-324 }
+  pair: List<F64> = [0.0, 2e-323]
+  expect_rules(curve_of(pair, Options { ..options, bandwidth: :fixed(1.0) }), pair, 0.95)
+
+  piled: List<F64> = [0.0, 0.0, 0.0, 0.0, 2.3e-308]
+  expect_rules(curve_of(piled, Options { ..options, upper: 4.6e-308 }), piled, 0.95)
+}
+
 test "a small spread gets a curve that keeps the rules on a log scale" (seed: Int) {
   var rng = random.new(seed)
   size = [1.0, 1e9, 1e15, 1e-200, 1e300][rng.below(5)]
