@@ -15,6 +15,14 @@ test "a distance keeps its digits, from neighboring floats to the ends of their 
   expect (axis.distance(from, axis.moved(from, expected)) / expected).is_near(1.0, 1e-15)
 }
 
+// A region's ends are rounded outward by just one float, so it relies on this.
+test "a move ends next to the right value, however coarse the floats are" (floats: u8, tenths: i8) {
+  (axis, distance) = (Axis { ..logged, shift: each(0.0, 5e-324) }, F64(tenths) / 10.0)
+  from = 5e-324 * (F64(floats) + 1.0)
+  to = axis.moved(from, distance)
+  expect axis.distance(from, to - 5e-324) <= distance <= axis.distance(from, to + 5e-324)
+}
+
 test "the floor and all that's below it are infinitely far away" {
   (axis, below) = (Axis { ..logged, shift: 2.0 }, each(-2.0, -5.0, -F64.infinity()))
   expect axis.distance(1.0, below) == -F64.infinity()

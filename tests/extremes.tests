@@ -150,6 +150,34 @@ test "a sample among the smallest floats has its region on a log axis" {
   expect_rules(curve_of(piled, Options { ..options, upper: 4.6e-308 }), piled, 0.95)
 }
 
+// The floats are coarse near the smallest ones, just above -shift, and beside very narrow bumps.
+test "a curve has every region, however few floats lie under its bumps" (seed: Int) {
+  var rng = random.new(seed)
+  base = [0.0, 5e-324 * F64(rng.below(50)), pick(edit rng)][rng.below(3)]
+  (scale, spacing) = (each(Scale.all), base.nextafter(F64.infinity()) - base)
+  shift = if scale == :plain { 0.0 } else { [0.0, spacing, base][rng.below(3)] }
+  first = if rng.chance(0.5) { base } else { spacing - shift }
+  count = F64.pow(10.0, [1.0, 3.0, 17.0][rng.below(3)])
+  values =
+    [first] + List.filled_by(1 + rng.below(4), _ => first + spacing * count.pow(rng.float()).ceil())
+
+  unit = if scale == :plain { spacing } else { [1.0, spacing / (first + shift)][rng.below(2)] }
+  width = unit * F64.pow(10.0, 2.0 * rng.float() - 1.0)
+  options = Options {
+    weights: values.map(_ => rng.normal().exp()),
+    lower: if rng.chance(0.7) { first } else { -F64.infinity() },
+    upper: if rng.chance(0.3) { first + 2.0 * spacing * count } else { F64.infinity() },
+    bandwidth: if rng.chance(0.7) { :fixed(width) } else { :silverman },
+    scale,
+    shift,
+  }
+
+  :smooth(curve) = (kde.estimate(values, options) catch _ { return }) else return
+  for probability in [rng.float(), rng.float(), 1.0 - F64.pow(1e-12, rng.float())] {
+    expect curve.highest_density_region(probability).probability >= probability - 1e-9
+  }
+}
+
 test "a small spread gets a curve that keeps the rules on a log scale" (seed: Int) {
   var rng = random.new(seed)
   size = [1.0, 1e9, 1e15, 1e-200, 1e300][rng.below(5)]
