@@ -14,7 +14,8 @@ These hold on every scale. On the log scales, u is ln(x + shift).
    bumps are wider than the limits, and the cumulative probability is its integral. On log axis,
    that's over u.
 4. A region holds the probability that I asked for and is no wider than it has to be, in x, or in u
-   on log axis, unless I ask for round ends. Its intervals are always sorted and disjoint.
+   on log axis, unless I ask for round ends. Its intervals are always sorted and disjoint. If I'm
+   given a curve, I can have its region for any probability from 0 to 1.
 5. The modes are the curve's real peaks. Rounding noise never adds one.
 6. If my sample has only one distinct value, I get a point mass and no bandwidth. Otherwise I never
    do.

@@ -44,7 +44,12 @@ pub fn Axis.moved(self, from: F64, distance: F64) -> F64 {
 
 // Returns x + shift, for the x that's at a distance from a value.
 pub fn Axis.above_floor(self, from: F64, distance: F64) -> F64 {
-  // The whole factor can be out of range when the result isn't.
+  factor = distance.exp()
+  if F64.smallest_normal() <= factor < F64.infinity() { return (from + @shift) * factor }
+
+  // The whole factor can be out of range when the result isn't. Only then is it safe to take two
+  // steps, since one that ended among the smallest floats would lose digits that the next
+  // magnified.
   root = (distance / 2.0).exp()
   (from + @shift) * root * root
 }
