@@ -79,6 +79,13 @@ test "the left of two twin peaks is the prominent one, however their heights are
   expect main.x < 1.05
 }
 
+test "of thousands of equal peaks, the leftmost gets the full prominence" {
+  set_time_limit(120s)
+  curve = curve_of(grid(0.0, 19_999.0, 19_999), Options { bandwidth: :fixed(0.6) })
+  [main] = curve.modes(0.05) else panic("expected one mode")
+  expect main.x.is_near(4.0, 1e-5) and main.prominence == 1.0
+}
+
 test "a peak is a mode from a prominence of 1e-10" {
   (weight, count) = each((0.99e-10, 1), (1.01e-10, 2))
   options = Options { ..unit_bumps, weights: [1.0, weight] }
