@@ -5,6 +5,7 @@
 //
 // Positions here are in bandwidths, so each bump is the standard normal density.
 import math { tau }
+import ./position { Position }
 
 // A bump is taken as zero from this distance on. Less than 1e-17 of its weight lies beyond.
 pub const reach = 9.0
@@ -20,13 +21,12 @@ pub type Order = Int where 0 <= it <= 3
 const reciprocals: List<F64> = List.filled_by(term_count, k => 1.0 / F64(k + 1))
 
 // moments[k] is the sum of weight * offset^k / k! over the cell's values.
-pub type Cell { pub readonly center: F64, moments: [F64; term_count] }
+pub type Cell { pub readonly center: Position, moments: [F64; term_count] }
 
-pub fn Cell.new(center: F64) -> Cell { Cell { center, moments: [0.0; term_count] } }
+pub fn Cell.new(center: Position) -> Cell { Cell { center, moments: [0.0; term_count] } }
 
-// The position has to be within half of cell_width of the center.
-pub fn Cell.add(edit self, position: F64, weight: F64) {
-  offset = position - @center
+// The offset is from the center, and has to be within half of cell_width.
+pub fn Cell.add(edit self, offset: F64, weight: F64) {
   var term = weight
   for k in 0..term_count {
     @moments[k] += term
@@ -34,8 +34,8 @@ pub fn Cell.add(edit self, position: F64, weight: F64) {
   }
 }
 
-pub fn Cell.mirrored(self, mirror: F64) -> Cell {
-  var image = Cell { center: 2.0 * mirror - @center, moments: @moments }
+pub fn Cell.mirrored(self, mirror: Position) -> Cell {
+  var image = Cell { center: mirror.plus(mirror.minus(@center)), moments: @moments }
   for k in 1..term_count by 2 { image.moments[k] = -@moments[k] }
   image
 }
@@ -43,15 +43,15 @@ pub fn Cell.mirrored(self, mirror: F64) -> Cell {
 pub fn Cell.weight(self) -> F64 { @moments[0] }
 
 // Returns a derivative of the sum of the cell's bumps, at a position that's within reach.
-pub fn Cell.derivative(self, position: F64, order: Order) -> F64 {
-  distance = position - @center
+pub fn Cell.derivative(self, position: Position, order: Order) -> F64 {
+  distance = position.minus(@center)
   size = normal_density(distance) * hermite_sum(@moments, distance, order)
   if order % 2 == 0 { size } else { -size }
 }
 
 // Returns how much of the cell's weight lies below a position that's within reach.
-pub fn Cell.weight_below(self, position: F64) -> F64 {
-  distance = position - @center
+pub fn Cell.weight_below(self, position: Position) -> F64 {
+  distance = position.minus(@center)
   correction = normal_density(distance) * hermite_sum(@moments[1..], distance, 0)
   @weight() * normal_cumulative(distance) - correction
 }

@@ -7,6 +7,7 @@ import ./hills { Hill }
 import ./intervals { Interval }
 import ./island { Island }
 import ./mixture { Mixture, ScaleOutOfRange, is_density }
+import ./position { Position }
 import ./prominence
 import ./sample { Limits, Sample }
 
@@ -193,7 +194,7 @@ pub fn Curve.points(self) -> List<Point> {
     (_, last) = island.uneven_part()
     from = if index == 0 { chart_start(island) } else { island.start }
     to = if index == @mixture.islands.size - 1 {
-      min(island.end, last + chart_margin)
+      min(island.end, last.plus(chart_margin))
     } else {
       island.end
     }
@@ -210,7 +211,9 @@ pub fn Curve.points(self) -> List<Point> {
   points
 }
 
-fn chart_start(island: Island) -> F64 { max(island.start, island.uneven_part().0 - chart_margin) }
+fn chart_start(island: Island) -> Position {
+  max(island.start, island.uneven_part().0.plus(-chart_margin))
+}
 
 // On :log, points that are evenly spaced in u are joined by lines that are straight in x. For a
 // step of s bandwidths of h, that changes the area by up to s^2 * (h / 5 + h^2 / 6), which this
@@ -344,7 +347,7 @@ fn Curve.intervals_of(self, stretches: [Stretch]) -> List<Interval> {
 
 // Converts a range of positions to values. It rounds outward, so that no probability is lost where
 // the floats are coarse beside the bandwidth.
-fn Curve.enclosing(self, island: Island, from: F64, to: F64) -> Interval {
+fn Curve.enclosing(self, island: Island, from: Position, to: Position) -> Interval {
   claim @least() <= result.low <= @value_at(island, from)
   claim @value_at(island, to) <= result.high <= @upper
 
@@ -355,7 +358,7 @@ fn Curve.enclosing(self, island: Island, from: F64, to: F64) -> Interval {
 }
 
 // Converts a position back to a value. Rounding never moves it off a limit, or past one.
-fn Curve.value_at(self, island: Island, position: F64) -> F64 {
+fn Curve.value_at(self, island: Island, position: Position) -> F64 {
   claim @least() <= result <= @upper
 
   if position <= island.position_of(@least()) { return @least() }

@@ -3,6 +3,7 @@
 import ./hills { Hill, Spot }
 import ./island { Island }
 import ./mixture { Mixture }
+import ./position { Position }
 import ./roots
 
 // The search is over a *depth*, which is how many standard deviations from its peak a normal curve
@@ -12,7 +13,7 @@ const full_depth = 40.0
 const depth_precision = 1e-9
 
 // A range of positions in mixture.islands[island].
-pub data Stretch { island: Size, from: F64, to: F64 }
+pub data Stretch { island: Size, from: Position, to: Position }
 
 // The height is at least `level` in the stretches, and at most `level` elsewhere.
 pub data Part { level: F64, stretches: List<Stretch> }
@@ -52,7 +53,7 @@ pub fn part(mixture: Mixture, share: F64) -> Part {
 // Says whether an island is in the part that has all of the weight. It isn't if it's so light that
 // its height underflows. Only an island that's close to that needs a scan.
 pub fn has_height(island: Island) -> Bool {
-  island.height(0.0) >= F64.smallest_normal()
+  island.height(Position(0.0)) >= F64.smallest_normal()
     or hills.find(island).any(hill => hill.peak.height > 0.0)
 }
 
@@ -69,15 +70,11 @@ fn above(mixture: Mixture, row: [PlacedHill], level: F64) -> List<Stretch> {
 }
 
 // Returns where the slope from a foot to a peak meets the level, or else the end that's nearest it.
-fn crossing(island: Island, foot: Spot, peak: Spot, level: F64) -> F64 {
+fn crossing(island: Island, foot: Spot, peak: Spot, level: F64) -> Position {
   if peak.height <= level { return peak.position }
   if foot.height >= level { return foot.position }
 
-  (_, inside) = roots.narrow(foot.position, peak.position, hills.precision, position => {
-    island.height(position) - level
-  })
-
-  inside
+  hills.root_between(foot, peak, position => island.height(position) - level)
 }
 
 fn share_in(mixture: Mixture, stretches: [Stretch]) -> F64 {
@@ -99,8 +96,8 @@ fn blend(inner: [Stretch], outer: [Stretch], progress: F64) -> List<Stretch> {
 
   List.filled_by(inner.size, index => {
     (near, far) = (inner[index], outer[index])
-    from = near.from + progress * (far.from - near.from)
-    to = near.to + progress * (far.to - near.to)
+    from = near.from.toward(far.from, progress)
+    to = near.to.toward(far.to, progress)
     Stretch { island: near.island, from, to }
   })
 }

@@ -2,6 +2,7 @@
 import ./cell { Order }
 import ./island { Island }
 import ./grid
+import ./position { Position }
 import ./roots
 
 // A rise or a dip that's under this share of the highest peak is taken for rounding noise.
@@ -13,7 +14,7 @@ pub const precision = 1e-12
 // The scan reads the curve at least this often, in bandwidths.
 const scan_step = 0.25
 
-pub data Spot { position: F64, height: F64 }
+pub data Spot { position: Position, height: F64 }
 
 // A hill whose peak is at a limit has only one slope, so its peak is also its start or its end.
 pub data Hill { start: Spot, peak: Spot, end: Spot }
@@ -59,16 +60,16 @@ fn peak_of(island: Island, spots: [Spot]) -> Spot {
     return if meets_lower { first } else { last }
   }
 
-  if not meets_lower and last.position - first.position < scan_step { return best }
+  if not meets_lower and last.position.minus(first.position) < scan_step { return best }
 
-  spot_at(island, (first.position + last.position) / 2.0)
+  spot_at(island, first.position.toward(last.position, 0.5))
 }
 
 fn highest(spots: [Spot]) -> Spot {
   spots.max_by(spot => spot.height) else panic("a hill has at least one spot")
 }
 
-fn spot_at(island: Island, position: F64) -> Spot {
+fn spot_at(island: Island, position: Position) -> Spot {
   Spot { position, height: island.height(position) }
 }
 
@@ -94,12 +95,8 @@ fn with_zeros(island: Island, spots: [Spot], order: Order) -> List<Spot> {
     // Where the curve is flat, the sign changes at random, and isn't worth following.
     is_flat = derivatives[above] - derivatives[below] < 0.01 * noise * spots[left].height
     if derivatives[below] < 0.0 <= derivatives[above] and not is_flat {
-      (_, zero) = roots.narrow(
-        spots[below].position,
-        spots[above].position,
-        precision,
-        position => island.derivative(position, order),
-      )
+      zero =
+        root_between(spots[below], spots[above], position => island.derivative(position, order))
       refined.push(spot_at(island, zero))
     }
 
@@ -107,4 +104,14 @@ fn with_zeros(island: Island, spots: [Spot], order: Order) -> List<Spot> {
   }
 
   refined
+}
+
+// Returns where f crosses zero, on the side where it isn't below. The search is over distances from
+// `above`, so it's as precise at the far end of an island as at its start.
+pub fn root_between(below: Spot, above: Spot, f: fn(Position) -> F64) -> Position {
+  (_, distance) = roots.narrow(below.position.minus(above.position), 0.0, precision, distance => {
+    f(above.position.plus(distance))
+  })
+
+  above.position.plus(distance)
 }

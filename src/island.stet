@@ -9,6 +9,7 @@
 import ./axis { Axis }
 import ./cell { Cell, Order, cell_width, reach }
 import ./grid
+import ./position { Position }
 import ./sample { Limits, Observation }
 
 // This distance in u is 260 powers of ten, which leaves room among the floats for the sample
@@ -24,10 +25,10 @@ pub type Island {
   axis: Axis,
   origin: F64,
   unit: F64,
-  span: F64,
+  span: Position,
   lean: F64,
-  pub readonly start: F64,
-  pub readonly end: F64,
+  pub readonly start: Position,
+  pub readonly end: Position,
   cells: List<Cell>,
   weight_before: List<F64>,
   weight_outside: F64,
@@ -81,9 +82,9 @@ fn Island.new(
   require not observations.is_empty()
 
   origin = observations[0].value
-  span = axis.distance(origin, observations[observations.size - 1].value) / unit
-  lower = axis.distance(origin, limits.lower) / unit
-  upper = axis.distance(origin, limits.upper) / unit
+  span = Position(axis.distance(origin, observations[observations.size - 1].value) / unit)
+  lower = Position(axis.distance(origin, limits.lower) / unit)
+  upper = Position(axis.distance(origin, limits.upper) / unit)
   positions = observations.map(observation => axis.distance(origin, observation.value) / unit)
 
   // A cell's series has to be accurate at its peak, and the further off that is, the narrower the
@@ -95,8 +96,8 @@ fn Island.new(
   var weight_before: List<F64> = [0.0]
   for index, cell in cells { weight_before.push(weight_before[index] + cell.weight()) }
 
-  start = max(lower, -reach_down(lean))
-  end = min(upper, span + reach)
+  start = max(lower, Position(-reach_down(lean)))
+  end = min(upper, span.plus(reach))
   var made = Island {
     axis,
     origin,
@@ -117,16 +118,16 @@ fn Island.new(
 // Returns the images of the cells that lie beyond `limit`, by less than `depth`. Both lists
 // begin with the cell that's nearest to that limit. As between two facing mirrors, an image is
 // reflected again in the image of the opposite limit, and so on.
-fn reflections(cells: [Cell], limit: F64, opposite: F64, depth: F64) -> List<Cell> {
+fn reflections(cells: [Cell], limit: Position, opposite: Position, depth: F64) -> List<Cell> {
   var images = List<Cell>(), row = copy cells, mirror = limit
   loop {
     row = row.map(cell => cell.mirrored(mirror))
-    near = row.filter(image => (image.center - limit).abs() < depth)
+    near = row.filter(image => image.center.minus(limit).abs() < depth)
     images.extend(near)
     if near.size < row.size { return images }
 
     row.reverse()
-    mirror += limit - opposite
+    mirror = mirror.plus(limit.minus(opposite))
   }
 }
 
@@ -135,8 +136,12 @@ fn gather_cells(observations: [Observation], positions: [F64], width: F64) -> Li
   for next in 1..=positions.size {
     if next < positions.size and positions[next] - positions[first] <= width { continue }
 
-    var cell = Cell((positions[first] + positions[next - 1]) / 2.0)
-    for index in first..next { cell.add(positions[index], observations[index].weight) }
+    center = (positions[first] + positions[next - 1]) / 2.0
+    var cell = Cell(Position(center))
+    for index in first..next {
+      cell.add(positions[index] - center, observations[index].weight)
+    }
+
     cells.push(cell)
     first = next
   }
@@ -144,16 +149,20 @@ fn gather_cells(observations: [Observation], positions: [F64], width: F64) -> Li
   cells
 }
 
-pub fn Island.position_of(self, value: F64) -> F64 { @axis.distance(@origin, value) / @unit }
+pub fn Island.position_of(self, value: F64) -> Position {
+  Position(@axis.distance(@origin, value) / @unit)
+}
 
-pub fn Island.value_at(self, position: F64) -> F64 { @axis.moved(@origin, position * @unit) }
+pub fn Island.value_at(self, position: Position) -> F64 {
+  @axis.moved(@origin, position.minus(Position(0.0)) * @unit)
+}
 
 // Returns two positions such that the height only rises before the first, and only falls after the
 // second. They're the first value's peak and the last value, unless a limit is close enough to
 // reflect those.
-pub fn Island.uneven_part(self) -> (F64, F64) {
-  first = if @start > -reach_down(@lean) { @start } else { 0.0 - @lean }
-  (first, if @end < @span + reach { @end } else { @span })
+pub fn Island.uneven_part(self) -> (Position, Position) {
+  first = if @start > Position(-reach_down(@lean)) { @start } else { Position(0.0 - @lean) }
+  (first, if @end < @span.plus(reach) { @end } else { @span })
 }
 
 // Says whether heights are divided by x + shift. If so, a hill can be next to nothing beside
@@ -161,14 +170,14 @@ pub fn Island.uneven_part(self) -> (F64, F64) {
 pub fn Island.is_tilted(self) -> Bool { @axis.scale == :log }
 
 // Returns x + shift at a position.
-pub fn Island.divisor_at(self, position: F64) -> F64 {
-  @axis.above_floor(@origin, position * @unit)
+pub fn Island.divisor_at(self, position: Position) -> F64 {
+  @axis.above_floor(@origin, position.minus(Position(0.0)) * @unit)
 }
 
 // Like the methods below, this takes only positions within the limits.
-pub fn Island.height(self, position: F64) -> F64 { @derivative(position, 0) }
+pub fn Island.height(self, position: Position) -> F64 { @derivative(position, 0) }
 
-pub fn Island.derivative(self, position: F64, order: Order) -> F64 {
+pub fn Island.derivative(self, position: Position, order: Order) -> F64 {
   if @is_tilted() {
     @tilted_derivative(position, order)
   } else {
@@ -177,7 +186,7 @@ pub fn Island.derivative(self, position: F64, order: Order) -> F64 {
 }
 
 // This is the product rule, for the sum of the bumps times exp(-unit * position).
-fn Island.tilted_derivative(self, position: F64, order: Order) -> F64 {
+fn Island.tilted_derivative(self, position: Position, order: Order) -> F64 {
   var sum = 0.0, coefficient = 1.0
   for k in reverse 0..=order {
     sum += coefficient * @bumps_derivative(position, k)
@@ -188,14 +197,14 @@ fn Island.tilted_derivative(self, position: F64, order: Order) -> F64 {
   if sum == 0.0 { 0.0 } else { sum / @divisor_at(position) }
 }
 
-fn Island.bumps_derivative(self, position: F64, order: Order) -> F64 {
+fn Island.bumps_derivative(self, position: Position, order: Order) -> F64 {
   (first, past) = @cells_in_reach(position)
   @cells[first..past].sum(cell => cell.derivative(position, order))
 }
 
 pub fn Island.weight(self) -> F64 { @weight_below(@end) }
 
-pub fn Island.weight_below(self, position: F64) -> F64 {
+pub fn Island.weight_below(self, position: Position) -> F64 {
   (first, past) = @cells_in_reach(position)
   partial = @cells[first..past].sum(cell => cell.weight_below(position))
   @weight_before[first] + partial - @weight_outside
@@ -206,14 +215,14 @@ pub fn Island.weight_below(self, position: F64) -> F64 {
 pub fn Island.roughness(self, order: Order) -> F64 {
   squares = grid.spanning(@start, @end, 0.5).map(position => @derivative(position, order).powi(2))
   steps = squares.size - 1
-  (squares.sum() - (squares[0] + squares[steps]) / 2.0) * (@end - @start) / F64(steps)
+  (squares.sum() - (squares[0] + squares[steps]) / 2.0) * @end.minus(@start) / F64(steps)
 }
 
 // Returns the range of the cells whose bumps reach a position. One that's reflected at the lower
 // limit reaches as far up as the others do down.
-fn Island.cells_in_reach(self, position: F64) -> (Int, Int) {
+fn Island.cells_in_reach(self, position: Position) -> (Int, Int) {
   far = reach_down(@lean)
-  first = @cells.partition_point(cell => cell.center + far <= position)
-  count = @cells[first..].partition_point(cell => cell.center - far < position)
+  first = @cells.partition_point(cell => position.minus(cell.center) >= far)
+  count = @cells[first..].partition_point(cell => cell.center.minus(position) < far)
   (first, first + count)
 }

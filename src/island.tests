@@ -6,6 +6,6 @@ test "a position is in reach of a few dozen cells, however many values there are
     panic("expected one island")
   }
 
-  (first, past) = whole.cells_in_reach(each(0.0, 25.0, 50.0))
+  (first, past) = whole.cells_in_reach(Position(each(0.0, 25.0, 50.0)))
   expect past - first <= 38
 }

@@ -1,9 +1,10 @@
 import random
 import ./hills { Spot }
+import ./position { Position }
 
 // The heights alternate between valleys and peaks, and begin and end with a valley.
 fn row_of(heights: [F64]) -> List<Hill> {
-  spots = heights.map(height => Spot { position: 0.0, height })
+  spots = heights.map(height => Spot { position: Position(0.0), height })
   List.filled_by(spots.size / 2, i => Hill {
     start: spots[2 * i],
     peak: spots[2 * i + 1],

@@ -1,0 +1,35 @@
+// A place along an island, in bandwidths from its first value.
+//
+// An island can be many millions of bandwidths long, and one float would leave too few digits for
+// the shape of a bump at its far end. So a position is the sum of two: the nearest float, and what
+// that leaves over. The distance between two positions is then right to its own last digit.
+
+pub type Position { nearest: F64, rest: F64 }
+
+Position is Ordered
+
+pub fn Position.new(distance: F64) -> Position { Position { nearest: distance, rest: 0.0 } }
+
+// The distance can be infinite, as that to a missing limit is.
+pub fn Position.plus(self, distance: F64) -> Position {
+  if not (@nearest + distance).is_finite() { return Position(@nearest + distance) }
+
+  sum = exact_sum(@nearest, distance)
+  exact_sum(sum.nearest, sum.rest + @rest)
+}
+
+pub fn Position.minus(self, other: Position) -> F64 {
+  (@nearest - other.nearest) + (@rest - other.rest)
+}
+
+// Returns the position that's a share of the way to another.
+pub fn Position.toward(self, other: Position, share: F64) -> Position {
+  @plus(share * other.minus(self))
+}
+
+// This is Knuth's two-sum.
+fn exact_sum(a: F64, b: F64) -> Position {
+  nearest = a + b
+  from_b = nearest - a
+  Position { nearest, rest: (a - (nearest - from_b)) + (b - from_b) }
+}
