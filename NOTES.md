@@ -16,7 +16,8 @@ These hold on every scale. On the log scales, u is ln(x + shift).
 4. A region holds the probability that I asked for and is no wider than it has to be, in x, or in u
    on log axis, unless I ask for round ends. Its intervals are always sorted and disjoint. If I'm
    given a curve, I can have its region for any probability from 0 to 1.
-5. The modes are the curve's real peaks. Rounding noise never adds one.
+5. The modes are the curve's real peaks. Rounding noise never adds one, or decides which of two
+   equal peaks gets the full prominence.
 6. If my sample has only one distinct value, I get a point mass and no bandwidth. Otherwise I never
    do.
 7. Bad input is refused with a true reason, and never turns into a curve.

@@ -10,6 +10,7 @@ import ./axis { Axis }
 import ./cell { Cell, Order, cell_width, reach }
 import ./grid
 import ./position { Position }
+import ./ruler { Ruler }
 import ./sample { Limits, Observation }
 
 // This distance in u is 260 powers of ten, which leaves room among the floats for the sample
@@ -22,9 +23,7 @@ const deepest = 600.0
 // cells are in order, and include the reflections that lie beyond the limits. weight_before[i] is
 // the weight of cells[..i], and weight_outside is the part of all that which lies below `start`.
 pub type Island {
-  axis: Axis,
-  origin: F64,
-  unit: F64,
+  ruler: Ruler,
   span: Position,
   lean: F64,
   pub readonly start: Position,
@@ -81,15 +80,13 @@ fn Island.new(
 ) -> Island {
   require not observations.is_empty()
 
-  origin = observations[0].value
-  span = Position(axis.distance(origin, observations[observations.size - 1].value) / unit)
-  lower = Position(axis.distance(origin, limits.lower) / unit)
-  upper = Position(axis.distance(origin, limits.upper) / unit)
-  positions = observations.map(observation => axis.distance(origin, observation.value) / unit)
-
   // A cell's series has to be accurate at its peak, and the further off that is, the narrower the
   // cell has to be.
-  own = gather_cells(observations, positions, cell_width / max(lean, 1.0))
+  var ruler = Ruler(axis, unit, observations[0].value)
+  own = gather_cells(observations, edit ruler, cell_width / max(lean, 1.0))
+
+  span = ruler.position_of(observations[observations.size - 1].value)
+  (lower, upper) = (ruler.position_of(limits.lower), ruler.position_of(limits.upper))
   below = reflections(own, lower, upper, reach_down(lean))
   above = reflections(own.reversed(), upper, lower, reach_down(lean))
   cells = below.reversed() + own + above
@@ -98,18 +95,7 @@ fn Island.new(
 
   start = max(lower, Position(-reach_down(lean)))
   end = min(upper, span.plus(reach))
-  var made = Island {
-    axis,
-    origin,
-    unit,
-    span,
-    lean,
-    start,
-    end,
-    cells,
-    weight_before,
-    weight_outside: 0.0,
-  }
+  var made = Island { ruler, span, lean, start, end, cells, weight_before, weight_outside: 0.0 }
 
   made.weight_outside = made.weight_below(start)
   made
@@ -131,31 +117,34 @@ fn reflections(cells: [Cell], limit: Position, opposite: Position, depth: F64) -
   }
 }
 
-fn gather_cells(observations: [Observation], positions: [F64], width: F64) -> List<Cell> {
-  var cells = List<Cell>(), first = 0
-  for next in 1..=positions.size {
-    if next < positions.size and positions[next] - positions[first] <= width { continue }
+// The first value in each cell gets a mark on the ruler.
+fn gather_cells(observations: [Observation], edit ruler: Ruler, width: F64) -> List<Cell> {
+  var cells = List<Cell>(), offsets = List<F64>(), first = 0
+  while first < observations.size {
+    mark = observations[first].value
+    offsets.clear()
+    for observation in observations[first..] {
+      offset = ruler.distance(mark, observation.value)
+      if offset > width { break }
+      offsets.push(offset)
+    }
 
-    center = (positions[first] + positions[next - 1]) / 2.0
-    var cell = Cell(Position(center))
-    for index in first..next {
-      cell.add(positions[index] - center, observations[index].weight)
+    middle = offsets[offsets.size - 1] / 2.0
+    var cell = Cell(ruler.mark(mark).plus(middle))
+    for index, offset in offsets {
+      cell.add(offset - middle, observations[first + index].weight)
     }
 
     cells.push(cell)
-    first = next
+    first += offsets.size
   }
 
   cells
 }
 
-pub fn Island.position_of(self, value: F64) -> Position {
-  Position(@axis.distance(@origin, value) / @unit)
-}
+pub fn Island.position_of(self, value: F64) -> Position { @ruler.position_of(value) }
 
-pub fn Island.value_at(self, position: Position) -> F64 {
-  @axis.moved(@origin, position.minus(Position(0.0)) * @unit)
-}
+pub fn Island.value_at(self, position: Position) -> F64 { @ruler.value_at(position) }
 
 // Returns two positions such that the height only rises before the first, and only falls after the
 // second. They're the first value's peak and the last value, unless a limit is close enough to
@@ -167,12 +156,10 @@ pub fn Island.uneven_part(self) -> (Position, Position) {
 
 // Says whether heights are divided by x + shift. If so, a hill can be next to nothing beside
 // another and still have as much weight.
-pub fn Island.is_tilted(self) -> Bool { @axis.scale == :log }
+pub fn Island.is_tilted(self) -> Bool { @ruler.axis.scale == :log }
 
 // Returns x + shift at a position.
-pub fn Island.divisor_at(self, position: Position) -> F64 {
-  @axis.above_floor(@origin, position.minus(Position(0.0)) * @unit)
-}
+pub fn Island.divisor_at(self, position: Position) -> F64 { @ruler.divisor_at(position) }
 
 // Like the methods below, this takes only positions within the limits.
 pub fn Island.height(self, position: Position) -> F64 { @derivative(position, 0) }
@@ -190,7 +177,7 @@ fn Island.tilted_derivative(self, position: Position, order: Order) -> F64 {
   var sum = 0.0, coefficient = 1.0
   for k in reverse 0..=order {
     sum += coefficient * @bumps_derivative(position, k)
-    coefficient *= -@unit * F64(k) / F64(order - k + 1)
+    coefficient *= -@ruler.unit * F64(k) / F64(order - k + 1)
   }
 
   // Far below the island, the divisor can be zero too.
