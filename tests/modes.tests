@@ -86,6 +86,13 @@ test "of thousands of equal peaks, the leftmost gets the full prominence" {
   expect main.x.is_near(4.0, 1e-5) and main.prominence == 1.0
 }
 
+test "a peak of many values is as high as one value with their weight" {
+  spacing = each(0.0, 1e-20)
+  many = List.filled_by(100_000, index => spacing * F64(index))
+  options = Options { ..unit_bumps, weights: many.map(_ => 1.0) + [100_000.0] }
+  expect curve_of(many + [3.0], options).modes(1.0)[0].x < 1.5
+}
+
 test "a peak is a mode from a prominence of 1e-10" {
   (weight, count) = each((0.99e-10, 1), (1.01e-10, 2))
   options = Options { ..unit_bumps, weights: [1.0, weight] }
