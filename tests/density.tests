@@ -1,5 +1,6 @@
 import kde { Options }
-import ./plain { Plain, curve_of, grid, integral, random_case }
+import random
+import ./plain { Plain, curve_of, expect_close, grid, integral, random_case }
 
 test "the curve matches a plain sum of bumps" (seed: Int) {
   model = random_case(seed)
@@ -44,4 +45,25 @@ test "a bandwidth that can't make a curve is refused" {
   expect kde.estimate([0.0, 1.0], bad) fails :bad_bandwidth
   extreme = Options { bandwidth: :fixed(each(1e-310, 1e308)) }
   expect kde.estimate([0.0, 1.0], extreme) fails :scale_out_of_range
+}
+
+// Peaks count as equal within 1e-12, so a sum of millions has to be out by far less than that.
+test "splitting a weight among thousands of values leaves the curve's shape alone" (seed: Int) {
+  var rng = random.new(seed)
+  (whole, pieces, spacing) = (random_case(seed), 5000 + rng.below(5000), each(0.0, 1e-24))
+
+  // The pieces of a weight at 0 are tied, or else too close together for the curve to show it.
+  weight = 100.0 * rng.float()
+  split = Plain {
+    ..whole,
+    values: whole.values + List.filled_by(pieces, index => spacing * F64(index)),
+    weights: whole.weights + List.filled(pieces, weight / F64(pieces)),
+  }
+
+  expected = Plain { ..whole, values: whole.values + [0.0], weights: whole.weights + [weight] }
+  (curve, of_whole) = (split.curve(), expected.curve())
+  (peak, expected_peak) = (curve.density(0.0), of_whole.density(0.0))
+  for x in [1.0, 8.5] {
+    expect_close([curve.density(x) / peak], [of_whole.density(x) / expected_peak], 1e-14)
+  }
 }
