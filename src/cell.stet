@@ -6,6 +6,7 @@
 // Positions here are in bandwidths, so each bump is the standard normal density.
 import math { tau }
 import ./position { Position }
+import ./sample { longest_plain_sum }
 
 // A bump is taken as zero from this distance on. Less than 1e-17 of its weight lies beyond.
 pub const reach = 9.0
@@ -23,15 +24,33 @@ const reciprocals: List<F64> = List.filled_by(term_count, k => 1.0 / F64(k + 1))
 // moments[k] is the sum of weight * offset^k / k! over the cell's values.
 pub type Cell { pub readonly center: Position, moments: [F64; term_count] }
 
-pub fn Cell.new(center: Position) -> Cell { Cell { center, moments: [0.0; term_count] } }
+// The offset is from a cell's center, and has to be within half of cell_width.
+pub data Bump { offset: F64, weight: F64 }
 
-// The offset is from the center, and has to be within half of cell_width.
-pub fn Cell.add(edit self, offset: F64, weight: F64) {
-  var term = weight
-  for k in 0..term_count {
-    @moments[k] += term
-    term *= offset * reciprocals[k]
+pub fn Cell.new(center: Position, bumps: [Bump]) -> Cell {
+  Cell { center, moments: moments_of(bumps) }
+}
+
+// A long list is added up by halves, as in `sample.weight_of`.
+// allow(deep-input): the list is halved each time.
+fn moments_of(bumps: [Bump]) -> [F64; term_count] {
+  if bumps.size > longest_plain_sum {
+    (left, right) = (moments_of(bumps[..bumps.size / 2]), moments_of(bumps[bumps.size / 2..]))
+    var both = left
+    for k in 0..term_count { both[k] += right[k] }
+    return both
   }
+
+  var moments = [0.0; term_count]
+  for bump in bumps {
+    var term = bump.weight
+    for k in 0..term_count {
+      moments[k] += term
+      term *= bump.offset * reciprocals[k]
+    }
+  }
+
+  moments
 }
 
 pub fn Cell.mirrored(self, mirror: Position) -> Cell {

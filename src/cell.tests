@@ -1,10 +1,6 @@
 fn bump(x: F64) -> F64 { (-x * x / 2.0).exp() * 0.3989422804014327 }
 
-fn cell_with(offset: F64) -> Cell {
-  var cell = Cell(Position(10.0))
-  cell.add(offset, 1.0)
-  cell
-}
+fn cell_with(offset: F64) -> Cell { Cell(Position(10.0), [Bump { offset, weight: 1.0 }]) }
 
 test "the series gives a bump and its derivatives, even from the edge of the cell" {
   offset = each(-cell_width / 2.0, -0.125, 0.0, cell_width / 2.0)
@@ -29,9 +25,8 @@ test "the series keeps its relative accuracy far into the tail" {
 }
 
 test "a cell adds up its bumps by weight" {
-  var cell = Cell(Position(0.0))
-  cell.add(-0.2, 3.0)
-  cell.add(0.1, 0.5)
+  bumps = [Bump { offset: -0.2, weight: 3.0 }, Bump { offset: 0.1, weight: 0.5 }]
+  cell = Cell(Position(0.0), bumps)
   expect cell.weight() == 3.5
   expect cell.derivative(Position(1.0), 0).is_near(3.0 * bump(1.2) + 0.5 * bump(0.9), 1e-15)
 }

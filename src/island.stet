@@ -7,7 +7,7 @@
 // A *height* is weight per bandwidth. On :log, that's divided by x + shift, which leaves each bump
 // its shape, but makes it *lean*: one whose width is h peaks h bandwidths below its value.
 import ./axis { Axis }
-import ./cell { Cell, Order, cell_width, reach }
+import ./cell { Bump, Cell, Order, cell_width, reach }
 import ./grid
 import ./position { Position }
 import ./ruler { Ruler }
@@ -119,24 +119,20 @@ fn reflections(cells: [Cell], limit: Position, opposite: Position, depth: F64) -
 
 // The first value in each cell gets a mark on the ruler.
 fn gather_cells(observations: [Observation], edit ruler: Ruler, width: F64) -> List<Cell> {
-  var cells = List<Cell>(), offsets = List<F64>(), first = 0
+  var cells = List<Cell>(), bumps = List<Bump>(), first = 0
   while first < observations.size {
     mark = observations[first].value
-    offsets.clear()
+    bumps.clear()
     for observation in observations[first..] {
       offset = ruler.distance(mark, observation.value)
       if offset > width { break }
-      offsets.push(offset)
+      bumps.push(Bump { offset, weight: observation.weight })
     }
 
-    middle = offsets[offsets.size - 1] / 2.0
-    var cell = Cell(ruler.mark(mark).plus(middle))
-    for index, offset in offsets {
-      cell.add(offset - middle, observations[first + index].weight)
-    }
-
-    cells.push(cell)
-    first += offsets.size
+    middle = bumps[bumps.size - 1].offset / 2.0
+    for edit bump in bumps { bump.offset -= middle }
+    cells.push(Cell(ruler.mark(mark).plus(middle), bumps))
+    first += bumps.size
   }
 
   cells

@@ -98,23 +98,33 @@ pub fn Sample.new(values: [F64], weights: [F64], max_unit: F64 = F64.infinity())
   }
 
   sorted.sort_by(observation => observation.value)
-  Sample {
-    total_weight: sorted.sum(observation => observation.weight),
-    observations: merge_ties(sorted),
-  }
+  distinct = merge_ties(sorted)
+  Sample { total_weight: distinct.sum(observation => observation.weight), observations: distinct }
 }
 
 fn merge_ties(sorted: [Observation]) -> List<Observation> {
-  var distinct = List<Observation>()
-  for observation in sorted {
-    if edit distinct.last() is some(last) and last.value == observation.value {
-      last.weight += observation.weight
-    } else {
-      distinct.push(observation)
-    }
+  var distinct = List<Observation>(), first = 0
+  for next in 1..=sorted.size {
+    if next < sorted.size and sorted[next].value == sorted[first].value { continue }
+
+    weight = weight_of(sorted[first..next])
+    distinct.push(Observation { value: sorted[first].value, weight })
+    first = next
   }
 
   distinct
+}
+
+// Adding many numbers one at a time can be out by enough to break a tie between two peaks. So a
+// list that's longer than this is added up by halves.
+pub const longest_plain_sum = 32
+
+// allow(deep-input): the list is halved each time.
+fn weight_of(observations: [Observation]) -> F64 {
+  if observations.size <= longest_plain_sum { return observations.sum(item => item.weight) }
+
+  half = observations.size / 2
+  weight_of(observations[..half]) + weight_of(observations[half..])
 }
 
 // Returns the sample and its limits in u. That's measured from the median, so that the bulk of the
