@@ -93,6 +93,12 @@ test "a peak of many values is as high as one value with their weight" {
   expect curve_of(many + [3.0], options).modes(1.0)[0].x < 1.5
 }
 
+test "of equal flat tops, the leftmost gets the full prominence" {
+  values = [0.0, 45.0, 93.0].flat_map(first => grid(first, first + 39.0, 39))
+  modes = curve_of(values, Options { bandwidth: :fixed(1.15) }).modes()
+  expect modes.map(mode => mode.prominence == 1.0) == [true, false, false]
+}
+
 test "a peak is a mode from a prominence of 1e-10" {
   (weight, count) = each((0.99e-10, 1), (1.01e-10, 2))
   options = Options { ..unit_bumps, weights: [1.0, weight] }
