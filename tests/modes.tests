@@ -1,4 +1,5 @@
 import kde { Options }
+import random
 import ./plain { curve_of, grid, random_case }
 
 const unit_bumps = Options { bandwidth: :fixed(1.0) }
@@ -97,6 +98,20 @@ test "of equal flat tops, the leftmost gets the full prominence" {
   values = [0.0, 45.0, 93.0].flat_map(first => grid(first, first + 39.0, 39))
   modes = curve_of(values, Options { bandwidth: :fixed(1.15) }).modes()
   expect modes.map(mode => mode.prominence == 1.0) == [true, false, false]
+}
+
+test "of copies of one row, the leftmost has the full prominence, whatever its top" (seed: Int) {
+  var rng = random.new(seed), values = List<F64>(), first = 0.0
+  count = 25 + rng.below(20)
+  for _ in 0..=1 + rng.below(3) {
+    values.extend(List.filled_by(count, index => first + F64(index)))
+    first += F64(count + 2 + rng.below(12))
+  }
+
+  // These widths give separate peaks, a ripple that's too slight for modes, and a level top.
+  modes = curve_of(values, Options { bandwidth: :fixed(1.0 + 0.3 * rng.float()) }).modes(0.05)
+  expect modes[0].x < F64(count) and modes[0].prominence == 1.0
+  expect modes.all(mode => mode.density == modes[0].density)
 }
 
 test "a peak is a mode from a prominence of 1e-10" {
