@@ -76,7 +76,8 @@ These hold on every scale. On the log scales, u is ln(x + shift).
   just one. A peak whose prominence is under 1e-10 isn't a mode. On log, that can leave out a
   cluster that's ten powers of ten above another, though regions still take it in.
 - Of two equally high peaks, the left one gets the full prominence. Peaks within about 1e-12 of each
-  other's height count as equal, and are given the same density.
+  other's height count as equal, and are given the same density. A flat top is compared by its
+  greatest height, and not by that of its middle.
 - Even without `places`, a region's ends go outward to a float. So where the floats are coarse
   beside the bandwidth, it can hold more than was asked for, but not less.
 - With `places`, from -15 to 15, each low end goes down to the nearest round number and each high

@@ -17,12 +17,13 @@ const scan_step = 0.25
 pub data Spot { position: Position, height: F64 }
 
 // A hill whose peak is at a limit has only one slope, so its peak is also its start or its end.
-pub data Hill { start: Spot, peak: Spot, end: Spot }
+// `summit` is its greatest height. The peak of a flat top can be lower than that by up to `noise`.
+pub data Hill { start: Spot, peak: Spot, end: Spot, summit: F64 }
 
 // Returns the hills in order. There's at least one, and together they cover the island.
 pub fn find(island: Island) -> List<Hill> {
   spots = outline(island)
-  summit = highest(spots).height
+  tallest = highest(spots).height
 
   // `top` is the highest spot since the hill's start, and `dip` is the lowest since `top`.
   var hills = List<Hill>(), start = 0, top = 0, dip = 0
@@ -31,7 +32,7 @@ pub fn find(island: Island) -> List<Hill> {
 
     // A region may need a tilted hill however low it is, so that's judged by its own height.
     rim = min(spots[top].height, spot.height)
-    least_step = noise * if island.is_tilted() { rim.abs() } else { summit }
+    least_step = noise * if island.is_tilted() { rim.abs() } else { tallest }
     if rim - spots[dip].height > least_step {
       hills.push(hill_of(island, spots[start..dip + 1]))
       (start, top, dip) = (dip, index, index)
@@ -45,7 +46,12 @@ pub fn find(island: Island) -> List<Hill> {
 }
 
 fn hill_of(island: Island, spots: [Spot]) -> Hill {
-  Hill { start: spots[0], peak: peak_of(island, spots), end: spots[spots.size - 1] }
+  Hill {
+    start: spots[0],
+    peak: peak_of(island, spots),
+    end: spots[spots.size - 1],
+    summit: highest(spots).height,
+  }
 }
 
 // Rounding decides which spot of a flat top is the highest, so such a peak is put in the middle.

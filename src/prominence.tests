@@ -9,6 +9,7 @@ fn row_of(heights: [F64]) -> List<Hill> {
     start: spots[2 * i],
     peak: spots[2 * i + 1],
     end: spots[2 * i + 2],
+    summit: heights[2 * i + 1],
   })
 }
 
@@ -24,6 +25,7 @@ test "peaks within rounding of a higher one are raised to it, and no others" {
   var row = row_of([0.0, 1.0 - 1.4e-12, 0.5, 1.0 - 0.7e-12, 0.5, 1.0, 0.0])
   level_ties(edit row)
   expect row.map(hill => hill.peak.height) == [1.0 - 1.4e-12, 1.0, 1.0]
+  expect row.all(hill => hill.summit == hill.peak.height)
 }
 
 // Walks from a peak until it meets a higher one, and returns the lowest height on the way. That's 0
