@@ -34,6 +34,8 @@ pub fn Cell.new(center: Position, bumps: [Bump]) -> Cell {
 // A long list is added up by halves, as in `sample.weight_of`.
 // allow(deep-input): the list is halved each time.
 fn moments_of(bumps: [Bump]) -> [F64; term_count] {
+  decreases bumps.size
+
   if bumps.size > longest_plain_sum {
     (left, right) = (moments_of(bumps[..bumps.size / 2]), moments_of(bumps[bumps.size / 2..]))
     var both = left

@@ -121,6 +121,8 @@ pub const longest_plain_sum = 32
 
 // allow(deep-input): the list is halved each time.
 fn weight_of(observations: [Observation]) -> F64 {
+  decreases observations.size
+
   if observations.size <= longest_plain_sum { return observations.sum(item => item.weight) }
 
   half = observations.size / 2
