@@ -178,6 +178,28 @@ test "a curve has every region, however few floats lie under its bumps" (seed: I
   }
 }
 
+test "a region that's thinner than a rounding error has its ends in order" {
+  values: List<F64> = [2.4140646447094e-311, 2.0791760618832357e-307]
+  curve = curve_of(values, Options {
+    weights: [0.47343795643295344, 1.3920162642863543],
+    bandwidth: :fixed(0.8009097189225165),
+    scale: :log_axis,
+  })
+
+  expect_rules(curve, values, 5.313241209450622e-183)
+}
+
+test "a curve has its thinnest regions, wherever its peak lies" (seed: Int) {
+  var rng = random.new(seed)
+  values = [F64.pow(10.0, -100.0 * rng.float()), F64.pow(10.0, 1.0 + 10.0 * rng.float())]
+  scale = each(Scale.plain, :log_axis)
+  gap = if scale == :plain { values[1] - values[0] } else { (values[1] / values[0]).ln() }
+  width = gap / (9.0 + 9.0 * rng.float())
+  options = Options { weights: [1.0, 2.0], bandwidth: :fixed(width), scale }
+  curve = curve_of(values, options)
+  expect curve.highest_density_region(F64.pow(1e-300, rng.float())).intervals.size == 1
+}
+
 test "a small spread gets a curve that keeps the rules on a log scale" (seed: Int) {
   var rng = random.new(seed)
   size = [1.0, 1e9, 1e15, 1e-200, 1e300][rng.below(5)]
