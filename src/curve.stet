@@ -351,7 +351,9 @@ fn Curve.enclosing(self, island: Island, from: Position, to: Position) -> Interv
   claim @least() <= result.low <= @value_at(island, from)
   claim @value_at(island, to) <= result.high <= @upper
 
-  var low = @value_at(island, from), high = @value_at(island, to)
+  // Rounding can swap the values of two positions that are very close.
+  (first, last) = (@value_at(island, from), @value_at(island, to))
+  var low = min(first, last), high = max(first, last)
   if island.position_of(low) > from { low = low.nextafter(@least()) }
   if island.position_of(high) < to { high = high.nextafter(@upper) }
   Interval { low, high }
