@@ -178,6 +178,18 @@ test "a curve has every region, however few floats lie under its bumps" (seed: I
   }
 }
 
+test "a sample of the smallest float and the largest has its region on a log axis" {
+  values: List<F64> = [5e-324, F64.max_value()]
+  options = Options {
+    scale: :log_axis,
+    lower: values[0],
+    upper: values[1],
+    bandwidth: :fixed(90.0),
+  }
+
+  expect_rules(curve_of(values, options), values, 0.1)
+}
+
 test "a region that's thinner than a rounding error has its ends in order" {
   values: List<F64> = [2.4140646447094e-311, 2.0791760618832357e-307]
   curve = curve_of(values, Options {
