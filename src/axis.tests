@@ -23,6 +23,14 @@ test "a move ends next to the right value, however coarse the floats are" (float
   expect axis.distance(from, to - 5e-324) <= distance <= axis.distance(from, to + 5e-324)
 }
 
+test "a move leads from any float to any other" (first: u8, second: u8) {
+  // These run from the smallest float to nearly the largest.
+  [from, to] = [first, second].map(step => F64.pow(2.0, 8.226 * F64(step) - 1074.0)) else return
+  for (start, end) in [(from, to), (5e-324, to), (1.7e308, to)] {
+    expect (logged.moved(start, logged.distance(start, end)) / end).is_near(1.0, 1e-12)
+  }
+}
+
 test "the floor and all that's below it are infinitely far away" {
   (axis, below) = (Axis { ..logged, shift: 2.0 }, each(-2.0, -5.0, -F64.infinity()))
   expect axis.distance(1.0, below) == -F64.infinity()
