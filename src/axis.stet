@@ -47,9 +47,8 @@ pub fn Axis.above_floor(self, from: F64, distance: F64) -> F64 {
   factor = distance.exp()
   if F64.smallest_normal() <= factor < F64.infinity() { return (from + @shift) * factor }
 
-  // The whole factor can be out of range when the result isn't. Only then is it safe to take two
-  // steps, since one that ended among the smallest floats would lose digits that the next
-  // magnified.
-  root = (distance / 2.0).exp()
-  (from + @shift) * root * root
+  // The whole factor can be out of range when the result isn't, and so can its square root. Shorter
+  // moves can't go in steps, since one that ended among the smallest floats would lose its digits.
+  step = (distance / 4.0).exp()
+  (from + @shift) * step * step * step * step
 }
