@@ -54,6 +54,8 @@ These hold on every scale. On the log scales, u is ln(x + shift).
 - Each distinct value makes one such step, half on each side of it. If it has under a thousandth
   both of one observation and of the largest weight that I gave, it makes less, in proportion to its
   weight. It's still a pile's neighbor, however light it is.
+- Light values still move the quartiles by their weight. So if they add up to over a millionth of an
+  observation, they can tip quartiles that are exactly a quarter of a step apart.
 - Nothing else treats close values as equal. They're distinct for piles and for point masses, even
   if their logarithms round alike.
 - A shift other than 0 on the plain scale is refused as a bad shift, and not ignored.
@@ -75,6 +77,8 @@ These hold on every scale. On the log scales, u is ln(x + shift).
 - A peak at a limit is a mode. A flat top is one mode, in its middle, or at the limit if it meets
   just one. A peak whose prominence is under 1e-10 isn't a mode. On log, that can leave out a
   cluster that's ten powers of ten above another, though regions still take it in.
+- Rounding that's already in my values is part of my sample. Millions of multiples of 0.1 aren't
+  quite evenly spaced, and a narrow fixed width can show that as slight modes.
 - Of two equally high peaks, the left one gets the full prominence. Peaks within about 1e-12 of each
   other's height count as equal, and are given the same density. A flat top is compared by its
   greatest height, and not by that of its middle.

@@ -220,6 +220,12 @@ Only tested, mostly against a plain sum over every bump and reflection:
 - That a pile keeps its weight in the curve, that zeros and a cap don't break a hump into false
   modes, and that counts get the same bandwidth as the values written out.
 - That quartiles which differ only by rounding count as equal, and that other close ones don't.
+- That values between the others, which together weigh next to nothing, don't decide whether the
+  quartiles count as equal, or change Silverman's bandwidth.
+- That every curve has its region for any probability, even among the smallest and largest floats.
+- That rounding adds no mode, and that the leftmost of equal peaks gets the full prominence, even
+  for flat tops, for peaks of 100,000 values, and at the end of a long row of values.
+  slow/long_rows.stet tries rows of up to three million, and takes a few minutes.
 - That a quantile has its probability, and that those of 0 and 1 are the whole region's ends.
 - The log scales' densities, probabilities, modes, regions, points and quantiles, against the plain
   sum over the logarithms. That their bandwidths are the plain scale's for the logarithms, and that
