@@ -208,8 +208,11 @@ test "a curve has its thinnest regions, wherever its peak lies" (seed: Int) {
   gap = if scale == :plain { values[1] - values[0] } else { (values[1] / values[0]).ln() }
   width = gap / (9.0 + 9.0 * rng.float())
   options = Options { weights: [1.0, 2.0], bandwidth: :fixed(width), scale }
-  curve = curve_of(values, options)
-  expect curve.highest_density_region(F64.pow(1e-300, rng.float())).intervals.size == 1
+  probability = F64.pow(1e-300, rng.float())
+
+  // The lower peak comes in once the region has all of the other that's above half of its height.
+  expected = if probability > 2.0 / 3.0 * F64.ln(2.0).sqrt().erf() { 2 } else { 1 }
+  expect curve_of(values, options).highest_density_region(probability).intervals.size == expected
 }
 
 test "a small spread gets a curve that keeps the rules on a log scale" (seed: Int) {
