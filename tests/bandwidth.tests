@@ -325,6 +325,12 @@ test "Sheather-Jones doesn't take a limit for a sharp bend" {
   expect even.bandwidth.is_near(0.99, 1e-12) and even.density(0.0).is_near(1.0, 1e-12)
 }
 
+test "a sharp spike at a limit gives Sheather-Jones needles, but not Silverman's rule" {
+  values = List.filled_by(1000, index => ((F64(index) + 0.5) / 1000.0).powi(5))
+  expect curve_of(values, Options { ..sheather_jones, lower: 0.0 }).modes().size == 89
+  expect curve_of(values, Options { lower: 0.0 }).modes().size == 1
+}
+
 test "Sheather-Jones isn't thrown by rounded values or a wild outlier" {
   var rng = random.new(3)
   ages = List.filled_by(5000, _ => (40.0 + 12.0 * rng.normal()).round())

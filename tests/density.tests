@@ -1,5 +1,7 @@
 import kde { Options }
 import random
+import sim
+import tasks
 import ./plain { Plain, curve_of, expect_close, grid, integral, random_case }
 
 test "the curve matches a plain sum of bumps" (seed: Int) {
@@ -33,6 +35,15 @@ test "infinities and NaN can be asked about" {
   expect curve.density(F64.infinity()) == 0.0 and curve.density(-F64.infinity()) == 0.0
   expect curve.cumulative(F64.infinity()) == 1.0 and curve.cumulative(-F64.infinity()) == 0.0
   expect curve.density(F64.nan()).is_nan() and curve.cumulative(F64.nan()).is_nan()
+}
+
+test "a probability or a prominence outside 0 to 1 is the caller's bug" {
+  curve = curve_of([0.0, 1.0], Options { bandwidth: :fixed(1.0) })
+  share = each(-0.1, 1.5, F64.nan())
+  sim.allow_panics(3)
+  expect tasks.isolated(() => curve.quantile(share)) fails tasks.StopReport { .. }
+  expect tasks.isolated(() => curve.highest_density_region(share)) fails tasks.StopReport { .. }
+  expect tasks.isolated(() => curve.modes(share)) fails tasks.StopReport { .. }
 }
 
 test "one distinct value is a point mass, even when a bandwidth is given" {

@@ -2,7 +2,8 @@
 import kde { Bandwidth, Curve, Options, Scale }
 import random
 import ./labels { expect_round_ends }
-import ./plain { curve_of }
+import ./logged { ends_of }
+import ./plain { curve_of, expect_close }
 import ./quantiles { expect_quantiles }
 
 const awkward: List<F64> = [
@@ -92,6 +93,17 @@ test "a curve is refused for its width only if its ends are too far apart for a 
 
   high: List<F64> = [1e308, 1.1e308]
   expect_rules(curve_of(high, Options {}), high, 0.9)
+}
+
+test "a weight that underflows beside the other adds no spread, but its value is distinct" {
+  (values, options) = ([0.0, 1.0], Options { weights: [1e300, 1e-300] })
+  by_rule = Options { ..options, bandwidth: each(Bandwidth.silverman, :sheather_jones) }
+  expect kde.estimate(values, by_rule) fails :scale_out_of_range
+
+  curve = curve_of(values, Options { ..options, bandwidth: :fixed(1.0) })
+  [mode] = curve.modes() else panic("expected one mode")
+  expect mode.x.is_near(0.0, 1e-9)
+  expect_close(ends_of(curve.highest_density_region(0.95)), [-1.95996, 1.95996])
 }
 
 // Timestamps and prices are like this. The floats may be as coarse as the bumps are wide.

@@ -101,6 +101,25 @@ test "on a log scale, an end stops at -shift" {
   expect_region(region, "-0.25 to 1", 1.0)
 }
 
+test "round ends on each log scale allow for weights, limits and a shift" {
+  (scale, expected, probability) = each(
+    (Scale.log_axis, "0 to 200 and 500 to 1600 and 12700 to 25250", 0.926514),
+    (:log, "0 to 2100 and 17500 to 25250", 0.902539),
+  )
+
+  curve = curve_of([0.0, 900.0, 24_000.0], Options {
+    weights: [2.0, 1.0, 1.0],
+    lower: 0.0,
+    upper: 25_250.0,
+    bandwidth: :fixed(0.4),
+    scale,
+    shift: 100.0,
+  })
+
+  expect_region(curve.highest_density_region(0.9, places: -2), expected, probability)
+  expect_close([curve.quantile(0.5)], [245.128])
+}
+
 test "places outside -15 to 15 are the caller's bug" {
   curve = curve_of([0.0, 10.0], unit_bumps)
   (probability, places) = (each(0.0, 0.9), each(-16, 16, Int.min_value()))

@@ -33,6 +33,16 @@ test "a shift lets a sample have zeros, and a limit there" {
   expect_close([curve.quantile(0.0), curve.quantile(0.25)], [0.0, 0.401059])
 }
 
+test "zeros far below the other values need a limit as well as a shift" {
+  (values, options) = ([0.0, 0.0, 1e6, 2e6], Options { scale: :log, shift: 1.0 })
+  expect kde.estimate(values, options) fails :scale_out_of_range
+
+  curve = curve_of(values, Options { ..options, lower: 0.0 })
+  [mode] = curve.modes() else panic("expected one mode")
+  expect_close([curve.bandwidth, curve.quantile(0.5), mode.density], [5.58029, 3583.57, 0.0743765])
+  expect mode.x == 0.0
+}
+
 test "on log, a mode and a region can end exactly at the limits" {
   curve = curve_of([2.0, 100.0], Options { ..half_bumps, lower: 1.0, upper: 100.0 })
   [main, side] = curve.modes() else panic("expected two modes")

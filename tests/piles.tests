@@ -55,6 +55,31 @@ test "a pile with just one other value is left to the equation" {
   expect_width(List.filled(100, 0.0) + [1.0], sheather_jones, 0.00195206)
 }
 
+// Returns a hump far above 300 zeros, with some copies of -1 beside those.
+fn zeros_beside(copies: Size) -> List<F64> {
+  hump(600).map(t => 100.0 + 10.0 * t) + List.filled(300, 0.0) + List.filled(copies, -1.0)
+}
+
+test "two piles side by side hide each other from Sheather-Jones" {
+  expect_width(zeros_beside(29), sheather_jones, 4.44519)
+  expect_width(zeros_beside(30), sheather_jones, 0.849026)
+  expect curve_of(zeros_beside(30), sheather_jones).modes().size == 12
+  expect curve_of(zeros_beside(30), Options {}).modes().size == 2
+}
+
+test "a light value between two piles is the neighbor of each" {
+  values = zeros_beside(30) + [-0.5]
+  options = Options { ..sheather_jones, weights: List.filled(930, 1.0) + [1e-30] }
+  expect_width(values, options, 4.97400)
+  expect curve_of(values, options).modes().size == 2
+}
+
+test "one heavy weight in the middle narrows the bumps, as a pile there does" {
+  weights = List.filled_by(1000, index => if index == 500 { 1000.0 } else { 1.0 })
+  expect curve_of(hump(1000), Options {}).bandwidth.is_near(0.370, 5e-4)
+  expect curve_of(hump(1000), Options { weights }).bandwidth.is_near(0.0647, 5e-5)
+}
+
 test "zeros below a hump and a cap on its top don't break it into false modes" (seed: Int) {
   var rng = random.new(seed)
   count = 100 + rng.below(400)

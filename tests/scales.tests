@@ -35,6 +35,20 @@ test "bad values, weights and limits are reported before the shift or a logarith
   expect kde.estimate([0.0], Options { ..options, weights: [0.0] }) fails :empty
 }
 
+test "the problems come in the order of bandwidth, shift, logarithm and observations" {
+  options = Options { scale: :log, observations: 1, bandwidth: :fixed(1.0) }
+  shifted = Options { ..options, shift: -1.0 }
+  expect kde.estimate([0.0, 1.0], Options {
+    ..shifted,
+    bandwidth: :fixed(-1.0),
+  }) fails :bad_bandwidth
+
+  expect kde.estimate([0.0, 1.0], shifted) fails :bad_shift
+  expect kde.estimate([0.0, 1.0], options) fails :no_logarithm(0)
+  expect kde.estimate([2.0, 1.0], options) fails :too_few_observations
+  expect kde.estimate([2.0, 2.0], options) is :point_mass(value) and value == 2.0
+}
+
 test "one distinct value is a point mass at exactly that value" {
   options = Options { scale: each(log_scales), shift: each(0.0, 1.0, 1e300) }
   expect kde.estimate([0.1, 0.1, 0.1], options) is :point_mass(value) and value == 0.1
