@@ -150,7 +150,7 @@ fn fit(values: [F64], weights: [F64], limits: Limits, options: Options) -> Curve
 fn choose(rule: Bandwidth, sorted: Sample, limits: Limits, size: F64) -> F64 {
   match rule {
     :silverman => bandwidth.silverman(sorted, size)
-    :sheather_jones => piles.sheather_jones(sorted, limits, size)
+    :sheather_jones => piles.widened_bandwidth(sorted, limits, size)
     :fixed(width) => width
   }
 }

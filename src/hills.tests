@@ -1,4 +1,4 @@
-import ./sample { Limits, Observation }
+import ./sample { Observation, no_limits }
 
 test "a flat shelf and a slope belong to the hill above them" {
   peak = each(0, 100, 300)
@@ -7,8 +7,7 @@ test "a flat shelf and a slope belong to the hill above them" {
     weight: if index == peak { 9.0 } else { 1.0 },
   })
 
-  limits = Limits { lower: -F64.infinity(), upper: F64.infinity() }
-  [whole] = island.split(observations, limits, 1.0) else panic("expected one island")
+  [whole] = island.split(observations, no_limits, 1.0) else panic("expected one island")
   [hill] = find(whole) else panic("expected one hill")
   expect hill.start.position == whole.start and hill.end.position == whole.end
 }

@@ -4,6 +4,7 @@
 import ./bandwidth
 import ./mixture { Mixture, ScaleOutOfRange }
 import ./sample { Limits, Sample }
+import ./sheather_jones
 
 // A pile stands for more observations than this, and for more than this many times as many as each
 // of its neighbors. Weights are rounded, so the margin keeps a count of exactly 10 from passing.
@@ -11,17 +12,15 @@ const pile_threshold = 10.0 * (1.0 + 1e-9)
 
 // Returns the Sheather-Jones bandwidth, widened toward that of the sample without its piles. The
 // rest may be too small or too even to go by, so it can't ask for more than Silverman's rule gives.
-pub fn sheather_jones(sample: Sample, limits: Limits, size: F64) -> F64 fails ScaleOutOfRange {
+pub fn widened_bandwidth(sample: Sample, limits: Limits, size: F64) -> F64 fails ScaleOutOfRange {
   // A pile never narrows the bumps, and a sample that has none gets the equation's own answer.
-  claim if succeeds {
-    not (result < bandwidth.sheather_jones(sample, limits, size))
-  }
+  claim if succeeds { not (result < sheather_jones.solve(sample, limits, size)) }
 
   claim if succeeds and has_no_pile(sample, size) {
-    identical(result, bandwidth.sheather_jones(sample, limits, size))
+    identical(result, sheather_jones.solve(sample, limits, size))
   }
 
-  of_whole = bandwidth.sheather_jones(sample, limits, size)
+  of_whole = sheather_jones.solve(sample, limits, size)
   of_rest = bandwidth_of_rest(sample, limits, size) else return of_whole
   widened = min(of_rest, bandwidth.silverman(sample, size))
   if widened > of_whole { widened } else { of_whole }
@@ -48,7 +47,7 @@ fn bandwidth_of_rest(sample: Sample, limits: Limits, size: F64) -> F64? {
   // It mustn't scale them down, or one value's ties could make the others look light.
   rest = Sample { ..Sample(values, weights, max_unit: 1.0), is_logged: sample.is_logged }
   rest_size = max(size * (weights.sum() / sample.total_weight), 2.0)
-  width = bandwidth.sheather_jones(rest, limits, rest_size) catch ScaleOutOfRange(_) { return none }
+  width = sheather_jones.solve(rest, limits, rest_size) catch ScaleOutOfRange(_) { return none }
 
   // The pilot curves can fit among the floats when a curve of the width that they chose doesn't.
   _ = Mixture(rest, limits, width) catch ScaleOutOfRange(_) { return none }

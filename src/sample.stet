@@ -5,6 +5,8 @@ import ./problem { Problem }
 // A limit that's infinite is no limit. Both ends are included.
 pub data Limits { lower: F64, upper: F64 }
 
+pub const no_limits = Limits { lower: -F64.infinity(), upper: F64.infinity() }
+
 pub data Observation { value: F64, weight: F64 }
 
 // The observations have distinct values, in ascending order. Weights are in units of the largest

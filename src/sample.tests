@@ -1,13 +1,11 @@
-const unlimited = Limits { lower: -F64.infinity(), upper: F64.infinity() }
-
 test "each kind of bad input is refused, with its position" {
   not_finite = each(F64.nan(), F64.infinity(), -F64.infinity())
-  expect check([1.0, not_finite], [1.0, 1.0], unlimited) fails :bad_value(1)
-  expect check([1.0, 2.0], [1.0, not_finite], unlimited) fails :bad_weight(1)
-  expect check([1.0, 2.0], [-1.0, 1.0], unlimited) fails :bad_weight(0)
-  expect check([1.0, 2.0], [1.0], unlimited) fails :wrong_weight_count
-  expect check([], [], unlimited) fails :empty
-  expect check([1.0], [0.0], unlimited) fails :empty
+  expect check([1.0, not_finite], [1.0, 1.0], no_limits) fails :bad_value(1)
+  expect check([1.0, 2.0], [1.0, not_finite], no_limits) fails :bad_weight(1)
+  expect check([1.0, 2.0], [-1.0, 1.0], no_limits) fails :bad_weight(0)
+  expect check([1.0, 2.0], [1.0], no_limits) fails :wrong_weight_count
+  expect check([], [], no_limits) fails :empty
+  expect check([1.0], [0.0], no_limits) fails :empty
 }
 
 test "values may lie on the limits, but not past them" {

@@ -1,7 +1,7 @@
 import kde { Bandwidth, Options }
 import random
-import /src/bandwidth as rules
 import /src/sample { Limits, Sample }
+import /src/sheather_jones as equation
 import ./plain { Plain, curve_of, grid, random_case, random_counts }
 import ./textbook
 
@@ -184,7 +184,7 @@ test "the Sheather-Jones bandwidth solves the paper's equation" (seed: Int) {
 // The equation can have several solutions, so this checks and returns the one that kde finds.
 fn solution_for(model: Plain, size: F64) -> F64 {
   limits = Limits { lower: model.lower, upper: model.upper }
-  width = rules.sheather_jones(Sample(model.values, model.weights), limits, size)
+  width = equation.solve(Sample(model.values, model.weights), limits, size)
   expect_solution(Plain { ..model, bandwidth: width }, size, textbook.spread(model, size, 1.349))
   width
 }
