@@ -158,6 +158,17 @@ fn Sample.median(self) -> F64 {
   panic("a sample's weights add up to its total")
 }
 
+// A value is light if it has under this share both of one observation and of the largest weight.
+const light_share = 1e-3
+
+// Returns 1 for one of the sample's values, unless it's light. Then it's less, in proportion to its
+// weight. `size` is the number of observations.
+pub fn Sample.presence(self, item: Observation, size: F64) -> F64 {
+  in_observations = item.weight * (size / @total_weight)
+  in_largest_weights = item.weight
+  min(max(in_observations, in_largest_weights) / light_share, 1.0)
+}
+
 pub fn Sample.lowest(self) -> F64 { @observations[0].value }
 
 pub fn Sample.highest(self) -> F64 { @observations[@observations.size - 1].value }
