@@ -33,20 +33,8 @@ fn bandwidth_of_rest(sample: Sample, limits: Limits, size: F64) -> F64? {
   are_piles = List.filled_by(sample.observations.size, index => is_pile(sample, size, index))
   if not are_piles.has(true) { return none }
 
-  var values = List<F64>(), weights = List<F64>()
-  for index, item in sample.observations {
-    if are_piles[index] { continue }
-
-    values.push(item.value)
-    weights.push(item.weight)
-  }
-
-  if weights.count(weight => weight > 0.0) < 2 { return none }
-
-  // A new sample scales its weights up again, so a rest that's very light doesn't underflow.
-  // It mustn't scale them down, or one value's ties could make the others look light.
-  rest = Sample { ..Sample(values, weights, max_unit: 1.0), is_logged: sample.is_logged }
-  rest_size = max(size * (weights.sum() / sample.total_weight), 2.0)
+  (rest, share) = try sample.without(are_piles)
+  rest_size = max(size * share, 2.0)
   width = sheather_jones.solve(rest, limits, rest_size) catch ScaleOutOfRange(_) { return none }
 
   // The pilot curves can fit among the floats when a curve of the width that they chose doesn't.

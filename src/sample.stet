@@ -9,13 +9,16 @@ pub const no_limits = Limits { lower: -F64.infinity(), upper: F64.infinity() }
 
 pub data Observation { value: F64, weight: F64 }
 
-// The observations have distinct values, in ascending order. Weights are in units of the largest
-// that the caller gave, so their sums can't overflow, and are exact when the weights are equal.
-//
-// In a sample that `is_logged`, the values are logarithms, and two neighbors may have rounded
-// alike.
-pub data Sample { observations: List<Observation>, total_weight: F64, is_logged: Bool = false }
-  where observations.size > 0
+pub type Sample {
+  // These have distinct values, in ascending order. Weights are in units of the largest that the
+  // caller gave, so their sums can't overflow, and are exact when the weights are equal. `presence`
+  // relies on that unit, which is why only this module can make a sample.
+  pub readonly observations: List<Observation>,
+  pub readonly total_weight: F64,
+
+  // If so, the values are logarithms, and two neighbors may have rounded alike.
+  pub readonly is_logged: Bool,
+} where observations.size > 0
 
 pub spec fn is_valid(values: [F64], weights: [F64], lower: F64, upper: F64) -> Bool {
   weights.size == values.size
@@ -86,22 +89,48 @@ pub fn only_value(values: [F64], weights: [F64]) -> F64? {
 }
 
 // Takes input that has passed `check`. Values with no weight are left out, and ties are merged.
-// Weights are divided by the largest, or by `max_unit` if that's less.
-pub fn Sample.new(values: [F64], weights: [F64], max_unit: F64 = F64.infinity()) -> Sample {
+pub fn Sample.new(values: [F64], weights: [F64]) -> Sample {
   require values.size == weights.size
 
   heaviest = weights.max() else panic("a checked sample isn't empty")
-  unit = min(heaviest, max_unit)
   var sorted = List<Observation>()
   for index, value in values {
     if weights[index] > 0.0 {
-      sorted.push(Observation { value, weight: weights[index] / unit })
+      sorted.push(Observation { value, weight: weights[index] / heaviest })
     }
   }
 
   sorted.sort_by(observation => observation.value)
+  of_sorted(sorted, is_logged: false)
+}
+
+// Returns the sample without some of its observations, and the share of the weight that it keeps.
+// Returns none if that leaves fewer than two that have weight.
+pub fn Sample.without(self, are_left_out: [Bool]) -> (Sample, F64)? {
+  require are_left_out.size == @observations.size
+
+  var kept = List<Observation>(), heaviest = 0.0
+  for index, item in @observations {
+    if item.weight > 0.0 and not are_left_out[index] {
+      kept.push(item)
+      heaviest = max(heaviest, item.weight)
+    }
+  }
+
+  if kept.size < 2 { return none }
+
+  share = kept.sum(item => item.weight) / @total_weight
+
+  // If the largest weight has gone, the heaviest that's left becomes the unit, so that a very light
+  // rest doesn't underflow. The unit never grows, or one value's ties could make the others light.
+  unit = min(heaviest, 1.0)
+  for edit item in kept { item.weight /= unit }
+  (of_sorted(kept, @is_logged), share)
+}
+
+fn of_sorted(sorted: [Observation], is_logged: Bool) -> Sample {
   distinct = merge_ties(sorted)
-  Sample { total_weight: distinct.sum(observation => observation.weight), observations: distinct }
+  Sample { total_weight: distinct.sum(item => item.weight), observations: distinct, is_logged }
 }
 
 fn merge_ties(sorted: [Observation]) -> List<Observation> {

@@ -32,3 +32,13 @@ test "a sample is sorted, with ties merged and weightless values left out" {
 test "the largest weights don't overflow" {
   expect Sample([1.0, 2.0], [F64.max_value(), F64.max_value()]).total_weight == 2.0
 }
+
+test "a sample without some values keeps its scale, and says how much of the weight is left" {
+  plain = Sample([1.0, 2.0, 2.0, 4.0], [1.0, 1.0, 1.0, 1.0])
+  (logged, _) = plain.logged(no_limits, Axis { scale: :log })
+  sample = each(plain, logged)
+  (rest, share) = sample.without([true, false, false]) else panic("two values are left")
+  expect rest.observations == sample.observations[1..] and rest.is_logged == sample.is_logged
+  expect share == 0.75
+  expect sample.without([true, false, true]) is none
+}
