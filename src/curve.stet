@@ -1,5 +1,6 @@
 // A smooth density, and the questions that a caller can ask of it.
 import ./axis { Axis }
+import ./bounds { Bounds }
 import ./decimals { Places }
 import ./densest { Stretch }
 import ./grid
@@ -64,7 +65,7 @@ pub fn new(sample: Sample, limits: Limits, bandwidth: F64, axis: Axis) -> Curve
 
   // Otherwise a visible part of the curve would lie between the floor and the first float above it.
   first = made.mixture.islands[0]
-  if made.enclosing(first, chart_start(first), first.end).low <= made.floor {
+  if made.bounds().enclosing(first, chart_start(first), first.end).low <= made.floor {
     fail ScaleOutOfRange {}
   }
 
@@ -174,8 +175,8 @@ fn Curve.extent(self) -> Interval {
 
   first = @mixture.islands.first_where(densest.has_height) else panic("a mixture has weight")
   last = @mixture.islands.last_where(densest.has_height) else panic("a mixture has weight")
-  low = @enclosing(first, first.start, first.end).low
-  high = @enclosing(last, last.start, last.end).high
+  low = @bounds().enclosing(first, first.start, first.end).low
+  high = @bounds().enclosing(last, last.start, last.end).high
   if not (low.is_finite() and high.is_finite()) { panic("a mixture has finite ends") }
 
   Interval { low, high }
@@ -199,9 +200,9 @@ pub fn Curve.points(self) -> List<Point> {
       island.end
     }
 
-    ends = @enclosing(island, from, to)
+    ends = @bounds().enclosing(island, from, to)
     positions = grid.spanning(from, to, chart_step(island, @mixture.unit))
-    inner = positions[1..positions.size - 1].map(position => @value_at(island, position))
+    inner = positions[1..positions.size - 1].map(position => @bounds().value_at(island, position))
     for x in [ends.low] + inner + [ends.high] {
       if points.last() is some(previous) and x <= previous.x { continue }
       points.push(Point { x, density: @density(x) })
@@ -242,7 +243,7 @@ pub fn Curve.modes(self, min_prominence: Share = 0.0) -> List<Mode> {
 
     for hill in hills.find(island) {
       row.push(hill)
-      xs.push(@value_at(island, hill.peak.position))
+      xs.push(@bounds().value_at(island, hill.peak.position))
     }
   }
 
@@ -335,46 +336,23 @@ fn Curve.intervals_of(self, stretches: [Stretch]) -> List<Interval> {
   claim every stretch in stretches {
     if stretch.from < stretch.to {
       @mixture.islands.get(stretch.island) is some(island)
-        and intervals.contain(result, @enclosing(island, stretch.from, stretch.to))
+        and intervals.contain(result, @bounds().enclosing(island, stretch.from, stretch.to))
     }
   }
 
   wide = stretches.filter(stretch => stretch.from < stretch.to)
   intervals.union(
-    wide.map(stretch => @enclosing(@mixture.islands[stretch.island], stretch.from, stretch.to))
+    wide.map(
+      stretch => @bounds().enclosing(@mixture.islands[stretch.island], stretch.from, stretch.to)
+    )
   )
 }
 
-// Converts a range of positions to values. It rounds outward, so that no probability is lost where
-// the floats are coarse beside the bandwidth.
-fn Curve.enclosing(self, island: Island, from: Position, to: Position) -> Interval {
-  claim @least() <= result.low <= @value_at(island, from)
-  claim @value_at(island, to) <= result.high <= @upper
-
-  // Rounding can swap the values of two positions that are very close.
-  (first, last) = (@value_at(island, from), @value_at(island, to))
-  var low = min(first, last), high = max(first, last)
-  if island.position_of(low) > from { low = low.nextafter(@least()) }
-  if island.position_of(high) < to { high = high.nextafter(@upper) }
-  Interval { low, high }
-}
-
-// Converts a position back to a value. Rounding never moves it off a limit, or past one.
-fn Curve.value_at(self, island: Island, position: Position) -> F64 {
-  claim @least() <= result <= @upper
-
-  if position <= island.position_of(@least()) { return @least() }
-  if position >= island.position_of(@upper) { return @upper }
-
-  value = island.value_at(position)
-  if value.is_nan() { panic("a position is a number") }
-
-  value.clamp(@least(), @upper)
-}
+fn Curve.bounds(self) -> Bounds { Bounds(@lower, @upper, @floor) }
 
 // No position that the curve returns is below this.
 fn Curve.least(self) -> F64 {
   claim @lower <= result and @floor <= result and result <= @upper
 
-  if @lower < @floor { @floor } else { @lower }
+  @bounds().least
 }
