@@ -6,8 +6,8 @@ import ./src/axis { Axis }
 import ./src/bandwidth
 import ./src/curve
 import ./src/decimals
+import ./src/float_range { ScaleOutOfRange }
 import ./src/intervals
-import ./src/mixture { ScaleOutOfRange }
 import ./src/piles
 import ./src/problem
 import ./src/sample { Limits, Sample }

@@ -7,12 +7,12 @@ import ./axis { Axis }
 import ./bounds { Bounds }
 import ./decimals { Places }
 import ./densest { Stretch }
+import ./float_range { ScaleOutOfRange }
 import ./grid
 import ./hills { Hill }
 import ./intervals { Interval }
 import ./island { Island }
-import ./mixture { Mixture, ScaleOutOfRange, is_density }
-import ./position { Position }
+import ./mixture { Mixture, is_density }
 import ./prominence
 import ./sample { Limits, Sample }
 
@@ -39,21 +39,13 @@ pub fn new(sample: Sample, limits: Limits, bandwidth: F64, axis: Axis) -> Curve
   claim if succeeds { result.bandwidth == bandwidth and bandwidth > 0.0 }
   claim if succeeds { result.floor == axis.floor() }
 
-  made = Curve {
+  Curve {
     bandwidth,
     lower: limits.lower,
     upper: limits.upper,
     floor: axis.floor(),
     mixture: Mixture(sample, limits, bandwidth, axis),
   }
-
-  // Otherwise a visible part of the curve would lie between the floor and the first float above it.
-  first = made.mixture.islands[0]
-  if made.bounds().enclosing(first, chart_start(first), first.end).low <= made.floor {
-    fail ScaleOutOfRange {}
-  }
-
-  made
 }
 
 // Returns the probability per unit of x, or of ln(x + shift) on :log_axis. A NaN gives NaN.

@@ -17,6 +17,9 @@ import ./sample { Limits, Observation }
 // itself.
 const deepest = 600.0
 
+// A chart ends this many bandwidths past the outermost peaks, where a bump has 0.03% of its height.
+const visible_reach = 4.0
+
 // `span` is the position of the last value.
 //
 // The island runs from `start` to `end`, which are where its bumps fade out or meet a limit. The
@@ -149,6 +152,11 @@ pub fn Island.uneven_part(self) -> (Position, Position) {
   first = if @start > Position(-reach_down(@lean)) { @start } else { Position(0.0 - @lean) }
   (first, if @end < @span.plus(reach) { @end } else { @span })
 }
+
+// Before this position and after the next, the island is too low to show on a chart.
+pub fn Island.visible_start(self) -> Position { max(@start, @uneven_part().0.plus(-visible_reach)) }
+
+pub fn Island.visible_end(self) -> Position { min(@end, @uneven_part().1.plus(visible_reach)) }
 
 // Says whether heights are divided by x + shift. If so, a hill can be next to nothing beside
 // another and still have as much weight.

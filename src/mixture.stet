@@ -1,6 +1,7 @@
 // The sum of all of a sample's bumps, at one bandwidth, reflected at the limits.
 import ./axis { Axis }
-import ./cell { Order, reach }
+import ./cell { Order }
+import ./float_range { ScaleOutOfRange }
 import ./island { Island }
 import ./sample { Limits, Sample }
 
@@ -16,23 +17,16 @@ pub type Mixture {
   weight_before: List<F64>,
 } where islands.size > 0
 
-pub data ScaleOutOfRange {}
-
 // A NaN isn't a density.
 pub spec fn is_density(density: F64) -> Bool { 0.0 <= density < F64.infinity() }
 
 pub fn Mixture.new(sample: Sample, limits: Limits, bandwidth: F64, axis: Axis = Axis {}) -> Mixture
     fails ScaleOutOfRange {
   unit = min(bandwidth, flat_width * axis.distance(limits.lower, limits.upper))
-
-  // Past these, the density or the distance between two points of the curve would be infinite.
-  extent = (sample.highest() + reach * unit) - (sample.lowest() - reach * unit)
-  if not (unit >= F64.smallest_normal() and extent.is_finite()) { fail ScaleOutOfRange {} }
-  if not (sample.highest() + axis.shift).is_finite() { fail ScaleOutOfRange {} }
+  if not float_range.holds_sample(sample, unit, axis) { fail ScaleOutOfRange {} }
 
   islands = island.split(sample.observations, limits, unit, axis)
-  if not has_finite_ends(islands, limits, axis) { fail ScaleOutOfRange {} }
-  if axis.scale == :log and not has_room_to_tilt(islands, sample.total_weight, unit) {
+  if not float_range.holds_islands(islands, sample.total_weight, limits, unit, axis) {
     fail ScaleOutOfRange {}
   }
 
@@ -40,22 +34,6 @@ pub fn Mixture.new(sample: Sample, limits: Limits, bandwidth: F64, axis: Axis = 
   for index, part in islands { weight_before.push(weight_before[index] + part.weight()) }
 
   Mixture { unit, islands, weight_before }
-}
-
-// The ends of a region or a chart are rounded outward, so each needs a limit or a float beyond it.
-fn has_finite_ends(islands: [Island], limits: Limits, axis: Axis) -> Bool {
-  (first, last) = (islands[0], islands[islands.size - 1])
-  first.value_at(first.start).nextafter(limits.lower).is_finite()
-    and (last.value_at(last.end).nextafter(limits.upper) + axis.shift).is_finite()
-}
-
-// On :log, dividing by x + shift mustn't make a height or a density overflow. Nor may it set the
-// two ends of the curve so far apart that an underflow at one could outweigh the other.
-fn has_room_to_tilt(islands: [Island], total_weight: F64, unit: F64) -> Bool {
-  (first, last) = (islands[0], islands[islands.size - 1])
-  least = first.divisor_at(first.start)
-  least * min(1.0 / total_weight, unit) >= F64.smallest_normal()
-    and (last.divisor_at(last.end) / least).is_finite()
 }
 
 pub fn Mixture.total_weight(self) -> F64 { @weight_before[@islands.size] }

@@ -2,7 +2,8 @@
 // neighbors, such as zero among amounts. The equation takes it for a sharp bend in the whole curve,
 // and so asks for needles everywhere.
 import ./bandwidth
-import ./mixture { Mixture, ScaleOutOfRange }
+import ./float_range { ScaleOutOfRange }
+import ./mixture { Mixture }
 import ./sample { Limits, Sample }
 import ./sheather_jones
 

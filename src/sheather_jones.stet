@@ -5,7 +5,8 @@
 import math { pi }
 import ./bandwidth
 import ./cell { Order }
-import ./mixture { Mixture, ScaleOutOfRange }
+import ./float_range { ScaleOutOfRange }
+import ./mixture { Mixture }
 import ./roots
 import ./sample { Limits, Sample, no_limits }
 

@@ -2,10 +2,6 @@
 
 part of curve
 
-// A chart ends this many bandwidths past the outermost values, where a bump has 0.03% of its
-// height.
-const chart_margin = 4.0
-
 // Points on a chart are at most this many bandwidths apart, wherever the curve isn't zero.
 const max_chart_step = 0.125
 
@@ -21,14 +17,8 @@ pub fn Curve.points(self) -> List<Point> {
 
   var points = List<Point>()
   for index, island in @mixture.islands {
-    (_, last) = island.uneven_part()
-    from = if index == 0 { chart_start(island) } else { island.start }
-    to = if index == @mixture.islands.size - 1 {
-      min(island.end, last.plus(chart_margin))
-    } else {
-      island.end
-    }
-
+    from = if index == 0 { island.visible_start() } else { island.start }
+    to = if index == @mixture.islands.size - 1 { island.visible_end() } else { island.end }
     ends = @bounds().enclosing(island, from, to)
     positions = grid.spanning(from, to, chart_step(island, @mixture.unit))
     inner = positions[1..positions.size - 1].map(position => @bounds().value_at(island, position))
@@ -39,10 +29,6 @@ pub fn Curve.points(self) -> List<Point> {
   }
 
   points
-}
-
-fn chart_start(island: Island) -> Position {
-  max(island.start, island.uneven_part().0.plus(-chart_margin))
 }
 
 // On :log, points that are evenly spaced in u are joined by lines that are straight in x. For a
