@@ -9,7 +9,7 @@ import ./decimals { Places }
 import ./densest { Stretch }
 import ./float_range { ScaleOutOfRange }
 import ./grid
-import ./hills { Hill }
+import ./hills
 import ./intervals { Interval }
 import ./island { Island }
 import ./mixture { Mixture, is_density }

@@ -1,6 +1,6 @@
 // Finds the densest part of a mixture, by lowering a level until enough weight lies in the
 // stretches where the curve is above it.
-import ./hills { Hill, Spot }
+import ./hills { PlacedHill, Spot }
 import ./island { Island }
 import ./mixture { Mixture }
 import ./position { Position }
@@ -18,15 +18,9 @@ pub data Stretch { island: Size, from: Position, to: Position }
 // The height is at least `level` in the stretches, and at most `level` elsewhere.
 pub data Part { level: F64, stretches: List<Stretch> }
 
-type PlacedHill { island: Size, hill: Hill }
-
 // Returns the narrowest part that has the given share of the weight.
 pub fn part(mixture: Mixture, share: F64) -> Part {
-  var row = List<PlacedHill>()
-  for index, island in mixture.islands {
-    for hill in hills.find(island) { row.push(PlacedHill { island: index, hill }) }
-  }
-
+  row = hills.row_of(mixture)
   top = row.map(placed => placed.hill.peak.height).max() else panic("every island has a hill")
   if share == 0.0 { return Part { level: top, stretches: [] } }
 

@@ -1,7 +1,8 @@
 // Divides an island into hills, each of which rises to one peak and then falls.
 import ./cell { Order }
-import ./island { Island }
 import ./grid
+import ./island { Island }
+import ./mixture { Mixture }
 import ./position { Position }
 import ./roots
 
@@ -20,7 +21,20 @@ pub data Spot { position: Position, height: F64 }
 // `summit` is its greatest height. The peak of a flat top can be lower than that by up to `noise`.
 pub data Hill { start: Spot, peak: Spot, end: Spot, summit: F64 }
 
-// Returns the hills in order. There's at least one, and together they cover the island.
+// A hill of mixture.islands[island].
+pub data PlacedHill { island: Size, hill: Hill }
+
+// Returns the hills of all of a mixture's islands, from left to right.
+pub fn row_of(mixture: Mixture) -> List<PlacedHill> {
+  var row = List<PlacedHill>()
+  for index, island in mixture.islands {
+    for hill in find(island) { row.push(PlacedHill { island: index, hill }) }
+  }
+
+  row
+}
+
+// Returns an island's hills in order. There's at least one, and together they cover the island.
 pub fn find(island: Island) -> List<Hill> {
   spots = outline(island)
   tallest = highest(spots).height

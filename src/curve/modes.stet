@@ -17,24 +17,16 @@ pub fn Curve.modes(self, min_prominence: Share = 0.0) -> List<Mode> {
     mode.prominence >= min_prominence and mode.prominence >= 1e-10
   }
 
-  var row = List<Hill>(), xs = List<F64>()
-  for island in @mixture.islands {
-    invariant every x in xs { @least() <= x <= @upper }
-
-    for hill in hills.find(island) {
-      row.push(hill)
-      xs.push(@bounds().value_at(island, hill.peak.position))
-    }
-  }
-
-  prominence.level_ties(edit row)
-  prominences = prominence.of_each(row)
+  row = hills.row_of(@mixture)
+  var leveled = row.map(placed => placed.hill)
+  prominence.level_ties(edit leveled)
+  prominences = prominence.of_each(leveled)
   highest = prominences.max() else panic("every island has a hill")
   if not (0.0 < highest < F64.infinity()) { panic("a mixture has weight") }
 
   modes = List.filled_by(row.size, index => Mode {
-    x: xs[index],
-    density: @mixture.density_of(row[index].peak.height),
+    x: @bounds().value_at(@mixture.islands[row[index].island], row[index].hill.peak.position),
+    density: @mixture.density_of(leveled[index].peak.height),
     prominence: prominences[index] / highest,
   })
 
