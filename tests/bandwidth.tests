@@ -2,8 +2,10 @@ import kde { Bandwidth, Options }
 import random
 import /src/sample { Limits, Sample }
 import /src/sheather_jones as equation
-import ./plain { Plain, curve_of, grid, random_case, random_counts }
-import ./textbook
+import ./support/helpers { curve_of, grid, sheather_jones }
+import ./support/plain { Plain }
+import ./support/samples { random_case, random_counts }
+import ./support/textbook
 
 // The yearly rainfall of 70 US cities in inches, which R has as `precip`.
 const rainfall: List<F64> = [
@@ -153,8 +155,6 @@ test "a sample that floats can't hold a curve for is refused" {
   expect kde.estimate([-1e308, 1e308]) fails :scale_out_of_range
   expect kde.estimate([0.0, 5e-324]) fails :scale_out_of_range
 }
-
-const sheather_jones = Options { bandwidth: :sheather_jones }
 
 // R's bw.SJ(precip) is 3.93. It bins the values and solves loosely, so only the first digits agree.
 expect width_of(rainfall, sheather_jones).is_near(3.93, 0.02)

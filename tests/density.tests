@@ -2,7 +2,9 @@ import kde { Options }
 import random
 import sim
 import tasks
-import ./plain { Plain, curve_of, expect_close, grid, integral, random_case }
+import ./support/helpers { curve_of, expect_close, grid, integral, unit_bumps }
+import ./support/plain { Plain }
+import ./support/samples { random_case }
 
 test "the curve matches a plain sum of bumps" (seed: Int) {
   model = random_case(seed)
@@ -16,7 +18,7 @@ test "the curve matches a plain sum of bumps" (seed: Int) {
 }
 
 test "the density integrates to one, and the cumulative probability is its integral" {
-  curve = curve_of([0.0, 0.3, 1.0, 30.0], Options { bandwidth: :fixed(1.0) })
+  curve = curve_of([0.0, 0.3, 1.0, 30.0], unit_bumps)
   expect integral(curve, -10.0, 40.0, 500).is_near(1.0, 1e-12)
   expect integral(curve, -10.0, 0.7, 1000).is_near(curve.cumulative(0.7), 1e-10)
 }
@@ -31,14 +33,14 @@ test "an outlier whose bump falls between two floats keeps its share, and spoils
 }
 
 test "infinities and NaN can be asked about" {
-  curve = curve_of([0.0, 1.0], Options { bandwidth: :fixed(1.0) })
+  curve = curve_of([0.0, 1.0], unit_bumps)
   expect curve.density(F64.infinity()) == 0.0 and curve.density(-F64.infinity()) == 0.0
   expect curve.cumulative(F64.infinity()) == 1.0 and curve.cumulative(-F64.infinity()) == 0.0
   expect curve.density(F64.nan()).is_nan() and curve.cumulative(F64.nan()).is_nan()
 }
 
 test "a probability or a prominence outside 0 to 1 is the caller's bug" {
-  curve = curve_of([0.0, 1.0], Options { bandwidth: :fixed(1.0) })
+  curve = curve_of([0.0, 1.0], unit_bumps)
   share = each(-0.1, 1.5, F64.nan())
   sim.allow_panics(3)
   expect tasks.isolated(() => curve.quantile(share)) fails tasks.StopReport { .. }

@@ -1,10 +1,8 @@
 // Checks the rules on input from the ends of the floats' range, where a plain sum is no guide.
 import kde { Bandwidth, Curve, Options, Scale }
 import random
-import ./labels { expect_round_ends }
-import ./logged { ends_of }
-import ./plain { curve_of, expect_close }
-import ./quantiles { expect_quantiles }
+import ./support/checks { expect_quantiles, expect_round_ends }
+import ./support/helpers { curve_of, ends_of, expect_close, unit_bumps }
 
 const awkward: List<F64> = [
   0.0, 5e-324, 1e-310, 3e-308, 1e-300, 1e-17, 0.3, 0.30000000000000004, 1.0, 1.0000000000000002,
@@ -78,7 +76,7 @@ test "any floats at all are refused, or keep the rules" (values: List<F64>, opti
 
 test "a bump on the last float needs a limit, or its region and its chart would reach infinity" {
   last = each(F64.max_value(), -F64.max_value())
-  options = Options { bandwidth: :fixed(1.0) }
+  options = unit_bumps
   expect kde.estimate([0.0, last], options) fails :scale_out_of_range
 
   limited = Options { ..options, lower: -last.abs(), upper: last.abs() }

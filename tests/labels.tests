@@ -1,11 +1,10 @@
 // Regions with round ends.
-import kde { Curve, Options, Places, Region, Scale }
+import kde { Options, Places, Region, Scale }
 import sim
 import tasks
-import ./logged { ends_of, random_logged }
-import ./plain { curve_of, expect_close, random_case }
-
-const unit_bumps = Options { bandwidth: :fixed(1.0) }
+import ./support/checks { expect_round_ends }
+import ./support/helpers { curve_of, ends_of, expect_close, unit_bumps }
+import ./support/samples { random_case, random_logged }
 
 fn label(region: Region) -> Text {
   region.intervals.map(interval => "{interval.low} to {interval.high}").join(" and ")
@@ -127,51 +126,6 @@ test "places outside -15 to 15 are the caller's bug" {
   expect tasks.isolated(
     () => curve.highest_density_region(probability, places)
   ) fails tasks.StopReport { .. }
-}
-
-// Returns the round numbers on each side of x, by searching the decimals.
-fn round_neighbors(x: F64, places: Places) -> (F64, F64) {
-  var below = -Int.pow(10, 18), above = Int.pow(10, 18)
-
-  // Out there, dozens of decimals are nearest to each float.
-  if x.abs() >= decimal(above, places) { return (x, x) }
-
-  while above - below > 1 {
-    middle = (below + above) / 2
-    if decimal(middle, places) <= x { below = middle } else { above = middle }
-  }
-
-  low = decimal(below, places)
-  (low, if low == x { low } else { decimal(above, places) })
-}
-
-fn decimal(count: Int, places: Places) -> F64 {
-  "{count}e{-places}".to_float() else panic("a decimal is a number")
-}
-
-// Compares a region with one that's rounded the slow way, from the region with no `places`.
-pub fn expect_round_ends(curve: Curve, probability: F64, places: Places) {
-  narrowest = curve.highest_density_region(probability)
-  var expected = List<F64>()
-  for interval in narrowest.intervals {
-    low = max(round_neighbors(interval.low, places).0, max(curve.lower, curve.floor))
-    high = min(round_neighbors(interval.high, places).1, curve.upper)
-    if expected.last() is some(last) and low <= last {
-      _ = expected.pop()
-    } else {
-      expected.push(low)
-    }
-
-    expected.push(high)
-  }
-
-  region = curve.highest_density_region(probability, places)
-  expect ends_of(region) == expected and region.threshold == narrowest.threshold
-  expect ends_of(region).all(end => end.is_finite() and (end != 0.0 or end.bits() == 0))
-  expect region.probability >= narrowest.probability - 1e-13
-  for part in narrowest.intervals {
-    expect region.intervals.any(whole => whole.low <= part.low and part.high <= whole.high)
-  }
 }
 
 test "a rounded region holds what it reports, by the plain sum" (

@@ -1,9 +1,9 @@
 // Importance sampling gives many values that weigh next to nothing beside the others.
 import kde { Bandwidth, Options, Scale }
 import random
-import ./logged { ends_of }
-import ./plain { Plain, curve_of, expect_close, grid }
-import ./textbook
+import ./support/helpers { curve_of, ends_of, expect_close, grid }
+import ./support/plain { Plain }
+import ./support/textbook
 
 // Returns a first value, and then the whole numbers from 50 to 100.
 fn values_from(first: F64) -> List<F64> { [first] + grid(50.0, 100.0, 50) }

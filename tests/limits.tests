@@ -1,5 +1,5 @@
 import kde { Options }
-import ./plain { curve_of, grid, integral }
+import ./support/helpers { curve_of, grid, integral }
 
 test "the density stops dead at a limit, where reflection doubles it" {
   free = curve_of([0.2, 1.0], Options { bandwidth: :fixed(0.5) })

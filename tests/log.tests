@@ -1,6 +1,7 @@
 import kde { Options }
-import ./logged { Logged, ends_of, random_logged }
-import ./plain { curve_of, expect_close, grid, integral }
+import ./support/helpers { curve_of, ends_of, expect_close, grid, integral }
+import ./support/logged { Logged }
+import ./support/samples { random_logged }
 
 const half_bumps = Options { scale: :log, bandwidth: :fixed(0.5) }
 

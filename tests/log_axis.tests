@@ -1,6 +1,6 @@
 import kde { Options }
-import ./logged { ends_of, random_logged }
-import ./plain { curve_of, expect_close }
+import ./support/helpers { curve_of, ends_of, expect_close }
+import ./support/samples { random_logged }
 
 const half_bumps = Options { scale: :log_axis, bandwidth: :fixed(0.5) }
 

@@ -1,8 +1,7 @@
 import kde { Options }
 import random
-import ./plain { curve_of, grid, random_case }
-
-const unit_bumps = Options { bandwidth: :fixed(1.0) }
+import ./support/helpers { curve_of, grid, unit_bumps }
+import ./support/samples { random_case }
 
 test "two equal bumps make two modes just when they're over two bandwidths apart" {
   expect curve_of([0.0, each(0.1, 1.0, 1.999, 2.0)], unit_bumps).modes().size == 1

@@ -2,9 +2,9 @@
 // often zero.
 import kde { Options }
 import random
-import ./plain { Plain, curve_of, grid, hump, random_counts }
-
-const sheather_jones = Options { bandwidth: :sheather_jones }
+import ./support/helpers { curve_of, grid, sheather_jones }
+import ./support/plain { Plain }
+import ./support/samples { hump, random_counts }
 
 fn expect_width(values: [F64], options: Options, expected: F64) {
   expect curve_of(values, options).bandwidth.is_near(expected, 1e-5 * expected)

@@ -1,5 +1,6 @@
 import kde { Options }
-import ./plain { curve_of, random_case }
+import ./support/helpers { curve_of, unit_bumps }
+import ./support/samples { random_case }
 
 test "a chart's points ascend within the limits, and enclose an area of about one" (seed: Int) {
   model = random_case(seed)
@@ -42,7 +43,7 @@ test "the line through the points strays from the curve by at most 0.2% of its h
 }
 
 test "a far outlier is drawn as a spike, and adds few points" {
-  points = curve_of([0.0, 1e300], Options { bandwidth: :fixed(1.0) }).points()
+  points = curve_of([0.0, 1e300], unit_bumps).points()
   expect points.size < 120
   expect points.last_items(3).map(point => point.density > 0.0) == [false, true, false]
 }

@@ -1,22 +1,7 @@
-import kde { Curve, Options }
-import ./plain { curve_of, expect_close, grid, random_case }
-
-const unit_bumps = Options { bandwidth: :fixed(1.0) }
-
-// Checks some quantiles, and those of 0 and 1, against the curve's other answers.
-pub fn expect_quantiles(curve: Curve, probabilities: [F64]) {
-  whole = curve.highest_density_region(1.0).intervals
-  expect curve.quantile(0.0) == whole[0].low and curve.quantile(1.0) == whole[whole.size - 1].high
-
-  var previous = curve.lower
-  for probability in [0.0] + probabilities.sorted() + [1.0] {
-    x = curve.quantile(probability)
-    expect x.is_finite() and previous <= x <= curve.upper
-    expect curve.cumulative(x).is_near(probability, 1e-9)
-      or curve.cumulative(x.nextafter(-F64.infinity())) < probability <= curve.cumulative(x)
-    previous = x
-  }
-}
+import kde { Options }
+import ./support/checks { expect_quantiles }
+import ./support/helpers { curve_of, expect_close, grid, unit_bumps }
+import ./support/samples { random_case }
 
 test "quantiles allow for weights and a limit" {
   curve = curve_of([0.0, 10.0], Options { ..unit_bumps, weights: [3.0, 1.0], lower: 0.0 })

@@ -1,7 +1,6 @@
 import kde { Curve, Interval, Options, Region }
-import ./plain { curve_of, grid, random_case }
-
-const unit_bumps = Options { bandwidth: :fixed(1.0) }
+import ./support/helpers { curve_of, grid, unit_bumps }
+import ./support/samples { random_case }
 
 fn probability_in(curve: Curve, region: Region) -> F64 {
   region.intervals.sum(interval => curve.cumulative(interval.high) - curve.cumulative(interval.low))

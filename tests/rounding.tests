@@ -1,8 +1,10 @@
 // Values that were meant to be equal often differ by a rounding error.
 import kde { Bandwidth, Options }
 import random
-import ./plain { Plain, curve_of, expect_close, hump }
-import ./textbook
+import ./support/helpers { curve_of, expect_close }
+import ./support/plain { Plain }
+import ./support/samples { hump }
+import ./support/textbook
 
 test "quartiles that differ only by rounding count as equal" {
   (bandwidth, expected) = each((Bandwidth.silverman, 0.124272), (:sheather_jones, 0.0252656))

@@ -2,8 +2,8 @@
 // to be as accurate there as anywhere, or rounding would add modes, break ties and shrink regions.
 import kde { Curve, Options, Scale }
 import random
-import ./logged { ends_of }
-import ./plain { curve_of, expect_close, grid, random_case }
+import ./support/helpers { curve_of, ends_of, expect_close, grid }
+import ./support/samples { random_case }
 
 // Samples are this small so that on a log scale, a whole row fits between -1 and 0.
 const unit = 1e-5

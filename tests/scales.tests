@@ -1,11 +1,9 @@
 // What the log scales have in common.
 import kde { Bandwidth, Options, Scale }
 import random
-import ./logged { ends_of, random_logged }
-import ./plain { curve_of, expect_close, grid, hump, random_counts }
-import ./quantiles { expect_quantiles }
-
-const log_scales: List<Scale> = [:log, :log_axis]
+import ./support/checks { expect_quantiles }
+import ./support/helpers { curve_of, ends_of, expect_close, grid, log_scales }
+import ./support/samples { hump, random_counts, random_logged }
 
 test "a bad shift is refused, even for one value" {
   shift = each(-1.0, -5e-324, F64.nan(), F64.infinity(), -F64.infinity())

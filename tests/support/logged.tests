@@ -1,7 +1,7 @@
 // A slow, obvious version of a curve on a log scale. It's the plain version, on the logarithms.
-import kde { Curve, Options, Region, Scale }
-import random
-import ./plain { Plain, curve_of, random_case }
+import kde { Curve, Options, Scale }
+import ./helpers { curve_of }
+import ./plain { Plain }
 
 pub data Logged { of_u: Plain, scale: Scale, shift: F64 = 0.0 }
 
@@ -35,27 +35,3 @@ pub fn Logged.options(self) -> Options {
 
 // Returns the package's curve for the same input.
 pub fn Logged.curve(self) -> Curve { curve_of(@values(), @options()) }
-
-// Returns a sample that spans up to 13 powers of ten. It may have a shift, unless that would leave
-// too few floats under its lowest bump to compare with.
-pub fn random_logged(seed: Int, scale: Scale) -> Logged {
-  var rng = random.new(seed ^ 1)
-  (base, stretch) = (random_case(seed), [0.05, 1.0, 3.0][rng.below(3)])
-  of_u = Plain {
-    values: base.values.map(u => stretch * u),
-    weights: base.weights,
-    bandwidth: min(stretch, 0.22) * base.bandwidth,
-    lower: stretch * base.lower,
-    upper: stretch * base.upper,
-  }
-
-  Logged {
-    of_u,
-    scale,
-    shift: if of_u.bandwidth < 1.0 { [0.0, 1.0, 2.5][rng.below(3)] } else { 0.0 },
-  }
-}
-
-pub fn ends_of(region: Region) -> List<F64> {
-  region.intervals.flat_map(interval => [interval.low, interval.high])
-}
