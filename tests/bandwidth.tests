@@ -2,7 +2,7 @@ import kde { Bandwidth, Options }
 import random
 import /src/sample { Limits, Sample }
 import /src/sheather_jones as equation
-import ./support/helpers { curve_of, grid, sheather_jones }
+import ./support/helpers { bandwidth_of, curve_of, grid, sheather_jones }
 import ./support/plain { Plain }
 import ./support/samples { random_case, random_counts }
 import ./support/textbook
@@ -16,30 +16,13 @@ const rainfall: List<F64> = [
   38.8, 17.4, 40.8, 29.1, 14.6, 59.2,
 ]
 
-fn width_of(values: [F64], options: Options = Options {}) -> F64 {
-  curve_of(values, options).bandwidth
-}
-
-fn plain_quantile(sorted: [F64], probability: F64) -> F64 {
-  rank = F64(sorted.size - 1) * probability
-  index = rank.floor().to_int() else panic("a rank is finite")
-  sorted[index] + (rank - F64(index)) * (sorted[index + 1] - sorted[index])
-}
-
-fn plain_spread(values: [F64], normal_range: F64) -> F64 {
-  size = F64(values.size)
-  mean = values.sum() / size
-  deviation = (values.sum(x => (x - mean) * (x - mean)) / (size - 1.0)).sqrt()
-  range = plain_quantile(values.sorted(), 0.75) - plain_quantile(values.sorted(), 0.25)
-  if range == 0.0 { deviation } else { min(deviation, range / normal_range) }
-}
-
-expect width_of(rainfall).is_near(3.847892, 1e-6)
+expect bandwidth_of(rainfall).is_near(3.847892, 1e-6)
 
 test "Silverman's rule matches its textbook formula" (seed: Int) {
   values = random_case(seed).values
-  expected = 0.9 * plain_spread(values, 1.34) * F64(values.size).pow(-0.2)
-  expect width_of(values).is_near(expected, 1e-12)
+  expected =
+    textbook.silverman_of_spread(textbook.unweighted_spread(values, 1.34), F64(values.size))
+  expect bandwidth_of(values).is_near(expected, 1e-12)
 }
 
 test "Silverman's rule takes weights and observations, and ignores the limits" (seed: Int) {
@@ -47,14 +30,14 @@ test "Silverman's rule takes weights and observations, and ignores the limits" (
   observations = each(none, some(2), some(500))
   options = Options { weights: model.weights, lower: model.lower, upper: model.upper, observations }
   size = textbook.size_of(model.weights, observations)
-  expected = 0.9 * textbook.spread(model, size, 1.34) * size.pow(-0.2)
-  expect (width_of(model.values, options) / expected).is_near(1.0, 1e-9)
+  expected = textbook.silverman(model, size)
+  expect (bandwidth_of(model.values, options) / expected).is_near(1.0, 1e-9)
 }
 
 test "counts with their total give the bandwidth of the sample that they stand for" {
   options = Options { weights: [3.0, 1.0, 2.0, 1.0], observations: 7 }
-  expanded = width_of([1.0, 1.0, 1.0, 2.0, 4.0, 4.0, 50.0])
-  expect width_of([1.0, 2.0, 4.0, 50.0], options).is_near(expanded, 1e-12)
+  expanded = bandwidth_of([1.0, 1.0, 1.0, 2.0, 4.0, 4.0, 50.0])
+  expect bandwidth_of([1.0, 2.0, 4.0, 50.0], options).is_near(expanded, 1e-12)
   expect kde.estimate([1.0, 2.0], Options {
     observations: each(1, 0, -1),
   }) fails :too_few_observations
@@ -63,8 +46,8 @@ test "counts with their total give the bandwidth of the sample that they stand f
 test "uneven weights count as fewer observations" {
   values: List<F64> = [1.0, 2.0, 4.0, 9.0]
   weights: List<F64> = [3.0, 1.0, 1.0, 1.0]  // Kish's formula gives 36 / 12.
-  expected = width_of(values, Options { weights, observations: 3 })
-  expect width_of(values, Options { weights }).is_near(expected, 1e-12)
+  expected = bandwidth_of(values, Options { weights, observations: 3 })
+  expect bandwidth_of(values, Options { weights }).is_near(expected, 1e-12)
 }
 
 test "however uneven the weights are, they count as two observations" {
@@ -76,33 +59,35 @@ test "however uneven the weights are, they count as two observations" {
   }
 
   values: List<F64> = [1.0, 2.0, 4.0]
-  expect width_of(values, options) == width_of(values, Options { ..options, observations: 2 })
+  expect bandwidth_of(values, options)
+    == bandwidth_of(values, Options { ..options, observations: 2 })
 }
 
 test "the bandwidth follows the values' scale, and ignores the weights' scale" (seed: Int) {
   model = random_case(seed)
   scale = each(1e-250, -3.0, 1e250)
   scaled = Options { weights: model.weights.map(weight => weight * scale.abs()) }
-  width = width_of(model.values.map(value => value * scale), scaled) / scale.abs()
-  expect width.is_near(width_of(model.values, Options { weights: model.weights }), 1e-9)
+  width = bandwidth_of(model.values.map(value => value * scale), scaled) / scale.abs()
+  expect width.is_near(bandwidth_of(model.values, Options { weights: model.weights }), 1e-9)
 }
 
 test "equal quartiles fall back on the standard deviation, even when the ranks are rounded" {
   count = each(1..40)
   values = List.filled(count, 0.0) + List.filled(2 * count + 1, 1.0) + List.filled(count, 2.0)
   weights: List<F64> = [F64(count), F64(2 * count + 1), F64(count)]
-  expected = 0.9 * plain_spread(values, 1.34) * F64(values.size).pow(-0.2)
-  expect width_of(values).is_near(expected, 1e-12)
+  expected =
+    textbook.silverman_of_spread(textbook.unweighted_spread(values, 1.34), F64(values.size))
+  expect bandwidth_of(values).is_near(expected, 1e-12)
   options = Options { weights, observations: values.size }
-  expect width_of([0.0, 1.0, 2.0], options).is_near(expected, 1e-12)
+  expect bandwidth_of([0.0, 1.0, 2.0], options).is_near(expected, 1e-12)
 }
 
 test "quartiles that are just a quarter of a gap apart aren't equal, even as counts" {
-  expected = 0.9 * 0.25 / 1.34 * F64.pow(4.0, -0.2)
-  expect width_of([0.0, 0.0, 0.0, 1.0]).is_near(expected, 1e-12)
+  expected = textbook.silverman_of_spread(0.25 / 1.34, 4.0)
+  expect bandwidth_of([0.0, 0.0, 0.0, 1.0]).is_near(expected, 1e-12)
   unit = each(1.0, 0.1, 0.7, 1e-5)
   options = Options { weights: [3.0 * unit, unit], observations: 4 }
-  expect width_of([0.0, 1.0], options).is_near(expected, 1e-12)
+  expect bandwidth_of([0.0, 1.0], options).is_near(expected, 1e-12)
 }
 
 test "weights never make needles of values that are a whole step apart" (seed: Int) {
@@ -116,19 +101,19 @@ test "weights never make needles of values that are a whole step apart" (seed: I
   observations = each(none, some(2), some(3), some(10))
   size = textbook.size_of(weights, observations)
   deviation = textbook.deviation(Plain { values, weights, bandwidth: 1.0 }, size)
-  narrowest = 0.9 * min(deviation, 0.25 / 1.34) * size.pow(-0.2)
-  expect width_of(values, Options { weights, observations }) >= 0.9999 * narrowest
+  narrowest = textbook.silverman_of_spread(min(deviation, 0.25 / 1.34), size)
+  expect bandwidth_of(values, Options { weights, observations }) >= 0.9999 * narrowest
 }
 
 test "moving one percent of the weight doesn't turn the bumps into needles" {
   ratings: List<F64> = [1.0, 2.0, 3.0, 4.0, 5.0]
-  before = width_of(ratings, Options { weights: [2.0, 5.0, 5.0, 81.0, 7.0] })
-  after = width_of(ratings, Options { weights: [2.0, 5.0, 6.0, 80.0, 7.0] })
+  before = bandwidth_of(ratings, Options { weights: [2.0, 5.0, 5.0, 81.0, 7.0] })
+  after = bandwidth_of(ratings, Options { weights: [2.0, 5.0, 6.0, 80.0, 7.0] })
   expect (after / before).is_near(1.0, 0.02)
 }
 
 test "a wild outlier doesn't widen the bumps" {
-  expect width_of(rainfall + [1e300]) == width_of(rainfall + [100.0])
+  expect bandwidth_of(rainfall + [1e300]) == bandwidth_of(rainfall + [100.0])
 }
 
 test "Silverman's rule stays accurate however far and light an outlier is" (seed: Int) {
@@ -136,19 +121,22 @@ test "Silverman's rule stays accurate however far and light an outlier is" (seed
   model.values.push(each(1.0, -1.0) * F64.pow(10.0, 150.0 * rng.float()))
   model.weights.push(F64.pow(10.0, -300.0 * rng.float()))
   size = textbook.size_of(model.weights, none)
-  expected = 0.9 * textbook.spread(model, size, 1.34) * size.pow(-0.2)
-  expect (width_of(model.values, Options { weights: model.weights }) / expected).is_near(1.0, 1e-9)
+  expected = textbook.silverman(model, size)
+  expect (bandwidth_of(model.values, Options { weights: model.weights }) / expected).is_near(
+    1.0,
+    1e-9,
+  )
 }
 
 test "an outlier that weighs next to nothing changes nothing, on either side" {
   options = Options { weights: [1.0, 1.0, 1.0, 1.0, 1e-300] }
-  width = width_of([1.0, 1.0, 4.0, 4.0, each(1e30, -1e30)], options)
-  expect width.is_near(width_of([1.0, 1.0, 4.0, 4.0]), 1e-12)
+  width = bandwidth_of([1.0, 1.0, 4.0, 4.0, each(1e30, -1e30)], options)
+  expect width.is_near(bandwidth_of([1.0, 1.0, 4.0, 4.0]), 1e-12)
 }
 
 test "values that barely differ, or barely count, still get a curve" {
-  expect width_of([0.3, 0.1 + 0.2]) > 0.0
-  expect width_of([0.0, 1.0], Options { weights: [1.0, 1e-200] }) > 0.0
+  expect bandwidth_of([0.3, 0.1 + 0.2]) > 0.0
+  expect bandwidth_of([0.0, 1.0], Options { weights: [1.0, 1e-200] }) > 0.0
 }
 
 test "a sample that floats can't hold a curve for is refused" {
@@ -157,7 +145,7 @@ test "a sample that floats can't hold a curve for is refused" {
 }
 
 // R's bw.SJ(precip) is 3.93. It bins the values and solves loosely, so only the first digits agree.
-expect width_of(rainfall, sheather_jones).is_near(3.93, 0.02)
+expect bandwidth_of(rainfall, sheather_jones).is_near(3.93, 0.02)
 
 // Between two limits the equation may have no solution, and then the bandwidth is the range.
 fn expect_solution(model: Plain, size: F64, scale: F64) {
@@ -176,9 +164,9 @@ fn expect_solution(model: Plain, size: F64, scale: F64) {
 test "the Sheather-Jones bandwidth solves the paper's equation" (seed: Int) {
   values = random_case(seed).values
   (lower, upper) = (each(-F64.infinity(), 0.0), each(F64.infinity(), 10.0))
-  width = width_of(values, Options { ..sheather_jones, lower, upper })
+  width = bandwidth_of(values, Options { ..sheather_jones, lower, upper })
   model = Plain { values, weights: values.map(_ => 1.0), bandwidth: width, lower, upper }
-  expect_solution(model, F64(values.size), plain_spread(values, 1.349))
+  expect_solution(model, F64(values.size), textbook.unweighted_spread(values, 1.349))
 }
 
 // The equation can have several solutions, so this checks and returns the one that kde finds.
@@ -190,7 +178,7 @@ fn solution_for(model: Plain, size: F64) -> F64 {
 }
 
 fn expect_sheather_jones(model: Plain, observations: Int?) {
-  width = width_of(model.values, Options {
+  width = bandwidth_of(model.values, Options {
     ..sheather_jones,
     weights: model.weights,
     lower: model.lower,
@@ -207,7 +195,7 @@ fn expect_sheather_jones(model: Plain, observations: Int?) {
   }
 
   of_rest = solution_for(rest, max(size * rest.weights.sum() / model.weights.sum(), 2.0))
-  silverman = 0.9 * textbook.spread(model, size, 1.34) * size.pow(-0.2)
+  silverman = textbook.silverman(model, size)
   expect (width / max(whole, min(of_rest, silverman))).is_near(1.0, 1e-7)
 }
 
@@ -225,7 +213,7 @@ test "Sheather-Jones gives up on an even sample only if no solution is above its
   (seed, has_solution) = each((183, false), (233, true), (383, true), (792, true))
   model = Plain { ..random_case(seed), lower: 0.0, upper: 10.0 }
   options = Options { ..sheather_jones, weights: model.weights, lower: 0.0, upper: 10.0 }
-  width = width_of(model.values, options)
+  width = bandwidth_of(model.values, options)
   expect (width != textbook.range_of(model)) == has_solution
 
   size = textbook.size_of(model.weights, none)
@@ -242,8 +230,8 @@ test "turning a sample and its limits around changes neither rule's bandwidth" (
   }
 
   turned = Options { ..options, lower: -model.upper, upper: -model.lower }
-  width = width_of(model.values.map(value => -value), turned)
-  expect (width / width_of(model.values, options)).is_near(1.0, 1e-6)
+  width = bandwidth_of(model.values.map(value => -value), turned)
+  expect (width / bandwidth_of(model.values, options)).is_near(1.0, 1e-6)
 }
 
 test "Sheather-Jones takes weights, limits and any scale" (seed: Int) {
@@ -257,14 +245,14 @@ test "Sheather-Jones takes weights, limits and any scale" (seed: Int) {
   }
 
   scaled = Options { ..options, lower: model.lower * scale, upper: model.upper * scale }
-  width = width_of(model.values.map(value => value * scale), scaled) / scale
-  expect (width / width_of(model.values, options)).is_near(1.0, 1e-6)
+  width = bandwidth_of(model.values.map(value => value * scale), scaled) / scale
+  expect (width / bandwidth_of(model.values, options)).is_near(1.0, 1e-6)
 }
 
 test "Sheather-Jones gives counts the bandwidth of the sample that they stand for" {
   options = Options { ..sheather_jones, weights: [3.0, 1.0, 2.0, 1.0], observations: 7 }
-  expanded = width_of([1.0, 1.0, 1.0, 2.0, 4.0, 4.0, 50.0], sheather_jones)
-  expect width_of([1.0, 2.0, 4.0, 50.0], options).is_near(expanded, 1e-7)
+  expanded = bandwidth_of([1.0, 1.0, 1.0, 2.0, 4.0, 4.0, 50.0], sheather_jones)
+  expect bandwidth_of([1.0, 2.0, 4.0, 50.0], options).is_near(expanded, 1e-7)
 }
 
 test "Sheather-Jones separates peaks that the rule of thumb runs together" {
@@ -294,14 +282,15 @@ test "limits never make Sheather-Jones pass over a solution for a wider one" (se
   clusters = 3 + rng.below(3)
   values = clustered(edit rng, clusters, 20).sorted()
   (lower, upper) = (0.0, if rng.chance(0.7) { F64(clusters) } else { F64.infinity() })
-  chosen = width_of(values, Options { ..sheather_jones, lower, upper })
+  chosen = bandwidth_of(values, Options { ..sheather_jones, lower, upper })
 
   // A solution counts if it's as wide as the one without limits, and as most gaps between values.
   gaps = List.filled_by(19, index => values[index + 1] - values[index]).sorted()
-  var width = max(width_of(values, sheather_jones), gaps[9])
+  var width = max(bandwidth_of(values, sheather_jones), gaps[9])
   while width < chosen {
     model = Plain { values, weights: values.map(_ => 1.0), bandwidth: width, lower, upper }
-    expect textbook.sheather_jones_step(model, 20.0, plain_spread(values, 1.349)) > 0.99 * width
+    expect textbook.sheather_jones_step(model, 20.0, textbook.unweighted_spread(values, 1.349))
+      > 0.99 * width
     width *= 1.3
   }
 }
@@ -316,10 +305,10 @@ test "true limits don't flatten five clear clusters" {
 test "Sheather-Jones doesn't take a limit for a sharp bend" {
   // These are the quantiles of the right half of a bell, the logistic one.
   values = grid(0.0005, 0.9995, 999).map(share => share.atanh())
-  expect width_of(values, Options { ..sheather_jones, lower: 0.0 })
-    > 2.0 * width_of(values, sheather_jones)
-  expect width_of(values.map(value => -value), Options { ..sheather_jones, upper: 0.0 })
-    > 2.0 * width_of(values, sheather_jones)
+  expect bandwidth_of(values, Options { ..sheather_jones, lower: 0.0 })
+    > 2.0 * bandwidth_of(values, sheather_jones)
+  expect bandwidth_of(values.map(value => -value), Options { ..sheather_jones, upper: 0.0 })
+    > 2.0 * bandwidth_of(values, sheather_jones)
 
   even = curve_of(grid(0.005, 0.995, 99), Options { ..sheather_jones, lower: 0.0, upper: 1.0 })
   expect even.bandwidth.is_near(0.99, 1e-12) and even.density(0.0).is_near(1.0, 1e-12)
@@ -340,8 +329,8 @@ test "Sheather-Jones isn't thrown by rounded values or a wild outlier" {
 test "limits don't send Sheather-Jones down to a spike on each rounded value" {
   var rng = random.new(3)
   hours = List.filled_by(20_000, _ => F64(rng.below(24)))
-  expect width_of(hours, sheather_jones) < 0.1
-  expect width_of(hours, Options { ..sheather_jones, lower: -0.5, upper: 23.5 }) > 1.0
+  expect bandwidth_of(hours, sheather_jones) < 0.1
+  expect bandwidth_of(hours, Options { ..sheather_jones, lower: -0.5, upper: 23.5 }) > 1.0
 }
 
 test "Sheather-Jones takes a sample that needs its limit to stay among the floats" {

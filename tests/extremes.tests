@@ -2,7 +2,7 @@
 import kde { Bandwidth, Curve, Options, Scale }
 import random
 import ./support/checks { expect_quantiles, expect_round_ends }
-import ./support/helpers { curve_of, ends_of, expect_close, unit_bumps }
+import ./support/helpers { curve_of, ends_of, expect_close, held_in, unit_bumps }
 
 const awkward: List<F64> = [
   0.0, 5e-324, 1e-310, 3e-308, 1e-300, 1e-17, 0.3, 0.30000000000000004, 1.0, 1.0000000000000002,
@@ -25,15 +25,15 @@ fn expect_rules(curve: Curve, values: [F64], probability: F64) {
   expect modes.map(mode => mode.x).is_sorted()
   expect modes.all(mode => curve.lower <= mode.x <= curve.upper and mode.density.is_finite())
 
-  var held = 0.0, previous_high = -F64.infinity()
-  for interval in curve.highest_density_region(probability).intervals {
+  region = curve.highest_density_region(probability)
+  var previous_high = -F64.infinity()
+  for interval in region.intervals {
     expect previous_high < interval.low and curve.lower <= interval.low
     expect interval.high <= curve.upper and interval.high.is_finite()
-    held += curve.cumulative(interval.high) - curve.cumulative(interval.low)
     previous_high = interval.high
   }
 
-  expect held >= probability - 1e-9
+  expect held_in(region, x => curve.cumulative(x)) >= probability - 1e-9
   for places in [-15, 0, 15] { expect_round_ends(curve, probability, places) }
   expect_quantiles(curve, [5e-324, 0.25, probability, 1.0 - 1e-16])
 }

@@ -3,7 +3,7 @@ import kde { Options, Places, Region, Scale }
 import sim
 import tasks
 import ./support/checks { expect_round_ends }
-import ./support/helpers { curve_of, ends_of, expect_close, unit_bumps }
+import ./support/helpers { curve_of, ends_of, expect_close, held_in, unit_bumps }
 import ./support/samples { random_case, random_logged }
 
 fn label(region: Region) -> Text {
@@ -139,8 +139,7 @@ test "a rounded region holds what it reports, by the plain sum" (
   for count in [0, 1, places] {
     expect_round_ends(curve, probability, count)
     region = curve.highest_density_region(probability, count)
-    held = region.intervals.sum(part => model.cumulative(part.high) - model.cumulative(part.low))
-    expect region.probability.is_near(held, 1e-11)
+    expect region.probability.is_near(held_in(region, x => model.cumulative(x)), 1e-11)
   }
 }
 
@@ -150,7 +149,6 @@ test "so does one on a log scale" (seed: Int, percent: u8, places: Places) {
   for count in [0, places] {
     expect_round_ends(curve, probability, count)
     region = curve.highest_density_region(probability, count)
-    held = region.intervals.sum(part => model.cumulative(part.high) - model.cumulative(part.low))
-    expect region.probability.is_near(held, 1e-11)
+    expect region.probability.is_near(held_in(region, x => model.cumulative(x)), 1e-11)
   }
 }

@@ -1,7 +1,7 @@
 // Importance sampling gives many values that weigh next to nothing beside the others.
 import kde { Bandwidth, Options, Scale }
 import random
-import ./support/helpers { curve_of, ends_of, expect_close, grid }
+import ./support/helpers { bandwidth_of, curve_of, ends_of, expect_close, grid }
 import ./support/plain { Plain }
 import ./support/textbook
 
@@ -31,7 +31,7 @@ test "light values don't part them from below, or on a log axis" {
 
 test "light values don't join quartiles that are apart" {
   options = Options { weights: weights_of(70.0, each(0.0, 1e-30, 1e-9), 30.0) }
-  expect_close([curve_of(values_from(0.0), options).bandwidth], [20.4644])
+  expect_close([bandwidth_of(values_from(0.0), options)], [20.4644])
 }
 
 // Returns ascending values, and their weights. One often has about enough to hold both quartiles.
@@ -63,8 +63,8 @@ test "any number of light values between the others leave the bandwidth alone" (
 
   options = Options { weights, bandwidth, observations, scale: Scale.all[rng.below(3)] }
   with_added = Options { ..options, weights: weights + added.map(_ => light * rng.float()) }
-  expected = curve_of(values, options).bandwidth
-  expect_close([curve_of(values + added, with_added).bandwidth], [expected], 1e-6)
+  expected = bandwidth_of(values, options)
+  expect_close([bandwidth_of(values + added, with_added)], [expected], 1e-6)
 }
 
 test "a value counts in full from a thousandth of an observation" {
@@ -74,8 +74,8 @@ test "a value counts in full from a thousandth of an observation" {
   deviation = textbook.deviation(Plain { values, weights, bandwidth: 1.0 }, 2.0)
   spread = if are_apart { 0.259 / 1.34 } else { deviation }
   expect_close(
-    [curve_of(values, Options { weights }).bandwidth],
-    [0.9 * spread * F64.pow(2.0, -0.2)],
+    [bandwidth_of(values, Options { weights })],
+    [textbook.silverman_of_spread(spread, 2.0)],
   )
 }
 
@@ -89,20 +89,20 @@ test "values that are fairly light count in part, as the textbook version has it
 
   observations = each(none, some(2), some(5))
   size = textbook.size_of(weights, observations)
-  spread = textbook.spread(Plain { values, weights, bandwidth: 1.0 }, size, 1.34)
-  chosen = curve_of(values, Options { weights, observations }).bandwidth
-  expect_close([chosen], [0.9 * spread * size.pow(-0.2)], 1e-9)
+  expected = textbook.silverman(Plain { values, weights, bandwidth: 1.0 }, size)
+  chosen = bandwidth_of(values, Options { weights, observations })
+  expect_close([chosen], [expected], 1e-9)
 }
 
 test "without weights no value is light, however few the observations" {
   // The upper quartile is 0.02, 0.0196, 0.0192 and so on of the way along each gap.
   values = List.filled(4325, 0.0) + grid(1.0, 675.0, 674)
-  expected = 0.9 * 0.51 / 1.34 * F64.pow(2.0, -0.2)
-  expect_close([curve_of(values, Options { observations: 2 }).bandwidth], [expected])
+  expected = textbook.silverman_of_spread(0.51 / 1.34, 2.0)
+  expect_close([bandwidth_of(values, Options { observations: 2 })], [expected])
 }
 
 test "nor is one that stands for an observation, however large the other counts" {
   options = Options { weights: [1.0, 2_999_999.0, 1.0, 999_999.0], observations: 4_000_000 }
-  expected = 0.9 * 0.25 / 1.34 * F64.pow(4e6, -0.2)
-  expect_close([curve_of([-1.0, 0.0, 1.0, 2.0], options).bandwidth], [expected])
+  expected = textbook.silverman_of_spread(0.25 / 1.34, 4e6)
+  expect_close([bandwidth_of([-1.0, 0.0, 1.0, 2.0], options)], [expected])
 }

@@ -1,5 +1,5 @@
 import kde { Options }
-import ./support/helpers { curve_of, ends_of, expect_close, grid, integral }
+import ./support/helpers { curve_of, ends_of, expect_close, grid, held_in, integral }
 import ./support/logged { Logged }
 import ./support/samples { random_logged }
 
@@ -147,8 +147,7 @@ test "on log, a region holds its probability, and is denser in x than all that i
   model = random_logged(seed, :log)
   probability = (F64(percent) + 0.5) / 256.0
   region = model.curve().highest_density_region(probability)
-  held = region.intervals.sum(part => model.cumulative(part.high) - model.cumulative(part.low))
-  expect held.is_near(probability, 1e-9)
+  expect held_in(region, x => model.cumulative(x)).is_near(probability, 1e-9)
   for u in scan(model, 500) + model.of_u.values {
     if region.intervals.any(interval => interval.low <= model.x(u) <= interval.high) {
       expect model.density_at_u(u) >= region.threshold * (1.0 - 1e-7)

@@ -1,5 +1,5 @@
 import kde { Options }
-import ./support/helpers { curve_of, ends_of, expect_close }
+import ./support/helpers { curve_of, ends_of, expect_close, held_in }
 import ./support/samples { random_logged }
 
 const half_bumps = Options { scale: :log_axis, bandwidth: :fixed(0.5) }
@@ -33,8 +33,7 @@ test "modes and regions on a log axis are those of the logarithms' plain curve" 
 
   (region, narrowest) = (curve.highest_density_region(0.8), of_u.highest_density_region(0.8))
   width = region.intervals.sum(part => model.u(part.high) - model.u(part.low))
-  held = region.intervals.sum(part => model.cumulative(part.high) - model.cumulative(part.low))
-  expect held.is_near(0.8, 1e-9)
+  expect held_in(region, x => model.cumulative(x)).is_near(0.8, 1e-9)
   expect_close([width], [narrowest.intervals.sum(part => part.high - part.low)], 1e-8)
   expect_close([region.threshold], [narrowest.threshold], 1e-8)
 }

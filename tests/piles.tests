@@ -2,19 +2,15 @@
 // often zero.
 import kde { Options }
 import random
-import ./support/helpers { curve_of, grid, sheather_jones }
+import ./support/helpers { bandwidth_of, curve_of, expect_close, grid, sheather_jones }
 import ./support/plain { Plain }
 import ./support/samples { hump, random_counts }
-
-fn expect_width(values: [F64], options: Options, expected: F64) {
-  expect curve_of(values, options).bandwidth.is_near(expected, 1e-5 * expected)
-}
 
 test "a pile between two humps changes no bandwidth, and keeps its weight" {
   humps = hump(200) + hump(200, 40.0)
   values = humps + List.filled(400, 20.0)
-  expect_width(humps, sheather_jones, 0.846296)
-  expect_width(values, sheather_jones, 0.846296)
+  expect_close([bandwidth_of(humps, sheather_jones)], [0.846296])
+  expect_close([bandwidth_of(values, sheather_jones)], [0.846296])
 
   curve = curve_of(values, sheather_jones)
   expect curve.modes().size == 3
@@ -28,31 +24,31 @@ test "a pile can be given as a count" {
     observations: 800,
   }
 
-  expect_width(hump(200) + hump(200, 40.0) + [20.0], options, 0.846296)
+  expect_close([bandwidth_of(hump(200) + hump(200, 40.0) + [20.0], options)], [0.846296])
 }
 
 test "a pile widens the bumps no further than Silverman's rule" {
-  expect_width(hump(900), sheather_jones, 0.454158)
+  expect_close([bandwidth_of(hump(900), sheather_jones)], [0.454158])
   bandwidth = each(kde.Bandwidth.silverman, :sheather_jones)
-  expect_width(hump(900) + List.filled(300, 0.0), Options { bandwidth }, 0.225099)
+  expect_close([bandwidth_of(hump(900) + List.filled(300, 0.0), Options { bandwidth })], [0.225099])
 }
 
 test "it takes more than ten copies to make a pile" {
-  expect_width(hump(20) + List.filled(10, 0.0), sheather_jones, 0.142116)
-  expect_width(hump(20) + List.filled(11, 0.0), sheather_jones, 0.274798)
+  expect_close([bandwidth_of(hump(20) + List.filled(10, 0.0), sheather_jones)], [0.142116])
+  expect_close([bandwidth_of(hump(20) + List.filled(11, 0.0), sheather_jones)], [0.274798])
 }
 
 test "a pile can lie on a limit, which the rest keeps" {
   rest = hump(400)[200..] + hump(200, 40.0)
   values = rest + List.filled(300, 0.0)
   options = Options { ..sheather_jones, lower: 0.0 }
-  expect_width(rest, options, 0.742218)
-  expect_width(values, options, 0.742218)
+  expect_close([bandwidth_of(rest, options)], [0.742218])
+  expect_close([bandwidth_of(values, options)], [0.742218])
   expect curve_of(values, options).modes().size == 2
 }
 
 test "a pile with just one other value is left to the equation" {
-  expect_width(List.filled(100, 0.0) + [1.0], sheather_jones, 0.00195206)
+  expect_close([bandwidth_of(List.filled(100, 0.0) + [1.0], sheather_jones)], [0.00195206])
 }
 
 // Returns a hump far above 300 zeros, with some copies of -1 beside those.
@@ -61,8 +57,8 @@ fn zeros_beside(copies: Size) -> List<F64> {
 }
 
 test "two piles side by side hide each other from Sheather-Jones" {
-  expect_width(zeros_beside(29), sheather_jones, 4.44519)
-  expect_width(zeros_beside(30), sheather_jones, 0.849026)
+  expect_close([bandwidth_of(zeros_beside(29), sheather_jones)], [4.44519])
+  expect_close([bandwidth_of(zeros_beside(30), sheather_jones)], [0.849026])
   expect curve_of(zeros_beside(30), sheather_jones).modes().size == 12
   expect curve_of(zeros_beside(30), Options {}).modes().size == 2
 }
@@ -70,14 +66,14 @@ test "two piles side by side hide each other from Sheather-Jones" {
 test "a light value between two piles is the neighbor of each" {
   values = zeros_beside(30) + [-0.5]
   options = Options { ..sheather_jones, weights: List.filled(930, 1.0) + [1e-30] }
-  expect_width(values, options, 4.97400)
+  expect_close([bandwidth_of(values, options)], [4.97400])
   expect curve_of(values, options).modes().size == 2
 }
 
 test "one heavy weight in the middle narrows the bumps, as a pile there does" {
   weights = List.filled_by(1000, index => if index == 500 { 1000.0 } else { 1.0 })
-  expect curve_of(hump(1000), Options {}).bandwidth.is_near(0.370, 5e-4)
-  expect curve_of(hump(1000), Options { weights }).bandwidth.is_near(0.0647, 5e-5)
+  expect bandwidth_of(hump(1000)).is_near(0.370, 5e-4)
+  expect bandwidth_of(hump(1000), Options { weights }).is_near(0.0647, 5e-5)
 }
 
 test "zeros below a hump and a cap on its top don't break it into false modes" (seed: Int) {
@@ -106,7 +102,7 @@ test "counts with their total get the bandwidth of the values written out" (seed
   unit = each(1.0, 0.1, 1e300)
   weights = model.weights.map(count => count * unit)
   counted = curve_of(model.values, Options { ..options, weights, observations: total })
-  expect (counted.bandwidth / curve_of(written, options).bandwidth).is_near(1.0, 1e-7)
+  expect (counted.bandwidth / bandwidth_of(written, options)).is_near(1.0, 1e-7)
 }
 
 test "a pile keeps all of its weight in the curve" (seed: Int) {

@@ -1,12 +1,8 @@
-import kde { Curve, Interval, Options, Region }
-import ./support/helpers { curve_of, grid, unit_bumps }
+import kde { Interval, Options, Region }
+import ./support/helpers { curve_of, grid, held_in, unit_bumps }
 import ./support/samples { random_case }
 
-fn probability_in(curve: Curve, region: Region) -> F64 {
-  region.intervals.sum(interval => curve.cumulative(interval.high) - curve.cumulative(interval.low))
-}
-
-fn width_of(region: Region) -> F64 {
+fn length_of(region: Region) -> F64 {
   region.intervals.sum(interval => interval.high - interval.low)
 }
 
@@ -34,14 +30,15 @@ test "a flat curve gives up just as much of itself as is asked for" {
   probability = each(0.01, 0.5, 0.99)
   options = Options { lower: 0.0, upper: 1.0, bandwidth: :fixed(each(0.05, 1e9)) }
   region = curve_of(grid(0.005, 0.995, 99), options).highest_density_region(probability)
-  expect region.intervals.size == 1 and width_of(region).is_near(probability, 1e-9)
+  expect region.intervals.size == 1 and length_of(region).is_near(probability, 1e-9)
 }
 
 test "so does a flat shelf beside a peak" {
   values = grid(0.25, 99.75, 199) + List.filled(50, 30.0)
   curve = curve_of(values, Options { ..unit_bumps, lower: 0.0, upper: 100.0 })
   region = curve.highest_density_region(0.6)
-  expect probability_in(curve, region).is_near(0.6, 1e-9) and width_of(region).is_near(50.0, 1e-6)
+  expect held_in(region, x => curve.cumulative(x)).is_near(0.6, 1e-9)
+  expect length_of(region).is_near(50.0, 1e-6)
 }
 
 test "the least probability gets a region at the highest peak, and zero gets none" (seed: Int) {
@@ -51,7 +48,7 @@ test "the least probability gets a region at the highest peak, and zero gets non
   expect nothing.intervals.is_empty() and (nothing.threshold / top).is_near(1.0, 1e-9)
 
   speck = curve.highest_density_region(each(5e-324, 1e-17, 1e-12))
-  expect not speck.intervals.is_empty() and probability_in(curve, speck) < 1e-9
+  expect not speck.intervals.is_empty() and held_in(speck, x => curve.cumulative(x)) < 1e-9
   expect speck.intervals.all(interval => (curve.density(interval.low) / top).is_near(1.0, 1e-9))
 }
 
@@ -67,7 +64,7 @@ test "bumps that fall between floats are still enclosed" {
   next = F64.nextafter(1e300, F64.infinity())
   curve = curve_of([0.0, 1e300, next], unit_bumps)
   region = curve.highest_density_region(0.9)
-  expect region.intervals.size == 2 and probability_in(curve, region) >= 0.9
+  expect region.intervals.size == 2 and held_in(region, x => curve.cumulative(x)) >= 0.9
 }
 
 test "a region holds its probability, and is denser than all that it leaves out" (
@@ -77,15 +74,14 @@ test "a region holds its probability, and is denser than all that it leaves out"
   model = random_case(seed)
   probability = F64(percent) / 255.0
   region = model.curve().highest_density_region(probability)
-  var held = 0.0, previous_high = -F64.infinity()
+  var previous_high = -F64.infinity()
   for interval in region.intervals {
     expect previous_high < interval.low
       and model.lower <= interval.low < interval.high <= model.upper
-    held += model.cumulative(interval.high) - model.cumulative(interval.low)
     previous_high = interval.high
   }
 
-  expect held.is_near(probability, 1e-9)
+  expect held_in(region, x => model.cumulative(x)).is_near(probability, 1e-9)
   slack = 1e-8 / model.bandwidth
   for x in grid(-2.0, 13.0, 300) {
     if region.intervals.any(interval => interval.low <= x <= interval.high) {

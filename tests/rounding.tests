@@ -1,7 +1,7 @@
 // Values that were meant to be equal often differ by a rounding error.
 import kde { Bandwidth, Options }
 import random
-import ./support/helpers { curve_of, expect_close }
+import ./support/helpers { bandwidth_of, curve_of, expect_close }
 import ./support/plain { Plain }
 import ./support/samples { hump }
 import ./support/textbook
@@ -9,7 +9,7 @@ import ./support/textbook
 test "quartiles that differ only by rounding count as equal" {
   (bandwidth, expected) = each((Bandwidth.silverman, 0.124272), (:sheather_jones, 0.0252656))
   values = [0.0, 1.0] + List.filled(5, 0.3) + List.filled(5, each(0.3, 0.1 + 0.2))
-  expect curve_of(values, Options { bandwidth }).bandwidth.is_near(expected, 1e-5 * expected)
+  expect_close([bandwidth_of(values, Options { bandwidth })], [expected])
 }
 
 test "intervals between logged times get the curve that they would if they were rounded" {
@@ -22,22 +22,22 @@ test "intervals between logged times get the curve that they would if they were 
   }
 
   curve = curve_of(intervals, Options {})
-  expect curve.bandwidth.is_near(curve_of(steps, Options {}).bandwidth, 1e-12)
+  expect curve.bandwidth.is_near(bandwidth_of(steps), 1e-12)
   expect curve.modes().size == 4
 }
 
 test "quartiles still count if they're close beside only their size, or only the deviation" {
   values = each([0.0, 1.0, 2.0, 3.0, 100.0].map(x => x + 1e15), [0.0, 1.0, 2.0, 3.0, 1e100])
-  expect curve_of(values, Options {}).bandwidth.is_near(0.973585, 1e-6)
+  expect bandwidth_of(values).is_near(0.973585, 1e-6)
 }
 
 test "a timestamp stored as 0 ruins a burst's bandwidth, and README.md's ways round it work" {
   burst = hump(1000).map(t => 1.7e9 + t / 5.0)
-  expect_close([curve_of(burst + [0.0], Options {}).bandwidth], [12_144_722.0])
-  expect curve_of(burst, Options {}).bandwidth.is_near(0.074, 5e-4)
+  expect_close([bandwidth_of(burst + [0.0])], [12_144_722.0])
+  expect bandwidth_of(burst).is_near(0.074, 5e-4)
 
   moved = (burst + [0.0]).map(time => time - 1.7e9)
-  expect_close([curve_of(moved, Options {}).bandwidth], [0.0741235])
+  expect_close([bandwidth_of(moved)], [0.0741235])
 }
 
 test "two values that differ only by rounding aren't a point mass" {
@@ -54,7 +54,7 @@ test "rounding errors in the middle of a sample change neither rule's bandwidth"
   exact = others + List.filled(10, common)
   rounded = others + List.filled_by(10, _ => common * (1.0 + 1e-15 * rng.normal()))
   options = Options { bandwidth: each(Bandwidth.silverman, :sheather_jones) }
-  ratio = curve_of(rounded, options).bandwidth / curve_of(exact, options).bandwidth
+  ratio = bandwidth_of(rounded, options) / bandwidth_of(exact, options)
   expect ratio.is_near(1.0, 1e-6)
 }
 
@@ -69,9 +69,9 @@ test "close quartiles count as equal just when they're under both thresholds" (s
   weights = values.map(_ => 1.0 + rng.float())
   observations = each(none, some(500))
   size = textbook.size_of(weights, observations)
-  spread = textbook.spread(Plain { values, weights, bandwidth: 1.0 }, size, 1.34)
-  chosen = curve_of(values, Options { weights, observations }).bandwidth
-  expect (chosen / (0.9 * spread * size.pow(-0.2))).is_near(1.0, 1e-9)
+  expected = textbook.silverman(Plain { values, weights, bandwidth: 1.0 }, size)
+  chosen = bandwidth_of(values, Options { weights, observations })
+  expect (chosen / expected).is_near(1.0, 1e-9)
 }
 
 test "a wild outlier next to a quartile doesn't make it count as large" {
@@ -82,8 +82,8 @@ test "a wild outlier next to a quartile doesn't make it count as large" {
     observations: (4.0 * count + 1.0).to_int(),
   }
 
-  expected = 0.9 / 1.34 * (4.0 * count + 1.0).pow(-0.2)
-  expect curve_of([wild, wild.sign(), 0.0], options).bandwidth.is_near(expected, 1e-9)
+  expected = textbook.silverman_of_spread(1.0 / 1.34, 4.0 * count + 1.0)
+  expect bandwidth_of([wild, wild.sign(), 0.0], options).is_near(expected, 1e-9)
 }
 
 test "a fixed width of half the step smooths values that were rounded to whole steps" {

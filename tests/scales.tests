@@ -2,8 +2,9 @@
 import kde { Bandwidth, Options, Scale }
 import random
 import ./support/checks { expect_quantiles }
-import ./support/helpers { curve_of, ends_of, expect_close, grid, log_scales }
+import ./support/helpers { bandwidth_of, curve_of, ends_of, expect_close, grid, log_scales }
 import ./support/samples { hump, random_counts, random_logged }
+import ./support/textbook
 
 test "a bad shift is refused, even for one value" {
   shift = each(-1.0, -5e-324, F64.nan(), F64.infinity(), -F64.infinity())
@@ -130,7 +131,7 @@ test "a rule gives the logarithms' bandwidth, with weights, observations, piles 
     shift,
   })
 
-  expect_close([curve.bandwidth], [curve_of(of_u.values, options).bandwidth], 1e-6)
+  expect_close([curve.bandwidth], [bandwidth_of(of_u.values, options)], 1e-6)
 }
 
 test "quartiles of u that differ only by rounding count as equal, in any unit" {
@@ -148,14 +149,14 @@ test "close quartiles of u count as equal just when they're under both threshold
   unit = each(1.0, 1e-200, 1e200)
   curve = curve_of(logarithms.map(u => unit * u.exp()), Options { scale: each(log_scales) })
   spread = if are_equal { outlier * F64.sqrt(2.0 / 11.0) } else { gap / 1.34 }
-  expect_close([curve.bandwidth], [0.9 * spread * F64.pow(12.0, -0.2)])
+  expect_close([curve.bandwidth], [textbook.silverman_of_spread(spread, 12.0)])
 }
 
 test "close quartiles of u count as equal in the rest of a sample with piles too" {
   others = [0.5, 2.0] + List.filled(5, 1.0) + List.filled(200, 0.1) + List.filled(200, 10.0)
   options = Options { scale: each(log_scales), bandwidth: :sheather_jones }
   curve = curve_of(others + List.filled(5, 1.0000000000000002), options)
-  expect_close([curve.bandwidth], [curve_of(others + List.filled(5, 1.0), options).bandwidth])
+  expect_close([curve.bandwidth], [bandwidth_of(others + List.filled(5, 1.0), options)])
 }
 
 test "my unit multiplies every position, and changes nothing else" (seed: Int) {

@@ -10,8 +10,17 @@ pub fn curve_of(values: [F64], options: Options) -> Curve {
   curve
 }
 
+pub fn bandwidth_of(values: [F64], options: Options = Options {}) -> F64 {
+  curve_of(values, options).bandwidth
+}
+
 pub fn ends_of(region: Region) -> List<F64> {
   region.intervals.flat_map(interval => [interval.low, interval.high])
+}
+
+// Returns what a region holds, by a model's cumulative probability or the curve's own.
+pub fn held_in(region: Region, cumulative: fn(F64) -> F64) -> F64 {
+  region.intervals.sum(interval => cumulative(interval.high) - cumulative(interval.low))
 }
 
 // Returns the ends of `steps` equal steps.

@@ -22,6 +22,12 @@ pub fn range_of(model: Plain) -> F64 {
   highest - lowest
 }
 
+pub fn silverman(model: Plain, size: F64) -> F64 {
+  silverman_of_spread(spread(model, size, 1.34), size)
+}
+
+pub fn silverman_of_spread(scale: F64, size: F64) -> F64 { 0.9 * scale * size.pow(-0.2) }
+
 pub fn deviation(model: Plain, size: F64) -> F64 {
   mean = mean_of(model, x => x)
   (mean_of(model, x => (x - mean).powi(2)) * size / (size - 1.0)).sqrt()
@@ -70,6 +76,21 @@ fn quantile(model: Plain, size: F64, probability: F64) -> F64 {
   }
 
   mean
+}
+
+// The usual spread of values that have no weights, which `spread` extends.
+pub fn unweighted_spread(values: [F64], normal_range: F64) -> F64 {
+  size = F64(values.size)
+  mean = values.sum() / size
+  deviation = (values.sum(x => (x - mean) * (x - mean)) / (size - 1.0)).sqrt()
+  range = unweighted_quantile(values.sorted(), 0.75) - unweighted_quantile(values.sorted(), 0.25)
+  if range == 0.0 { deviation } else { min(deviation, range / normal_range) }
+}
+
+fn unweighted_quantile(sorted: [F64], probability: F64) -> F64 {
+  rank = F64(sorted.size - 1) * probability
+  index = rank.floor().to_int() else panic("a rank is finite")
+  sorted[index] + (rank - F64(index)) * (sorted[index + 1] - sorted[index])
 }
 
 // Returns the model with no weight on its piles. A pile stands for more than 10 observations, and
