@@ -2,7 +2,7 @@
 import kde { Bandwidth, Curve, Options, Scale }
 import random
 import ./support/checks { expect_quantiles, expect_round_ends }
-import ./support/helpers { curve_of, ends_of, expect_close, held_in, unit_bumps }
+import ./support/helpers { curve_of, ends_of, expect_close, held_in, log_scales, unit_bumps }
 
 const awkward: List<F64> = [
   0.0, 5e-324, 1e-310, 3e-308, 1e-300, 1e-17, 0.3, 0.30000000000000004, 1.0, 1.0000000000000002,
@@ -40,12 +40,11 @@ fn expect_rules(curve: Curve, values: [F64], probability: F64) {
 
 fn pick(edit rng: random.Rng) -> F64 { awkward[rng.below(awkward.size)] }
 
-test "awkward values, weights, limits and bandwidths keep the rules" (seed: Int) {
-  var rng = random.new(seed)
-  values =
-    List.filled_by(2 + rng.below(5), _ => pick(edit rng) * if rng.chance(0.3) { -1.0 } else { 1.0 })
+// Tries some values with awkward weights, limits and observations, and each kind of bandwidth.
+fn try_awkward_options(edit rng: random.Rng, values: [F64], base: Options) {
   sorted = values.sorted()
   options = Options {
+    ..base,
     weights: if rng.chance(0.5) { values.map(_ => max(pick(edit rng), 5e-324)) } else { none },
     lower: if rng.chance(0.5) { sorted[0] - pick(edit rng) } else { -F64.infinity() },
     upper: if rng.chance(0.5) { sorted[values.size - 1] + pick(edit rng) } else { F64.infinity() },
@@ -56,9 +55,29 @@ test "awkward values, weights, limits and bandwidths keep the rules" (seed: Int)
   estimate = kde.estimate(values, options) catch :scale_out_of_range { return }
   match estimate {
     :point_mass(value) => expect values.all(other => other == value)
-    :smooth(curve) =>
+    :smooth(curve) => {
+      expect values.any(value => value != values[0])
       expect_rules(curve, values, [1e-300, 0.5, 0.9, 1.0 - 1e-16, 1.0][rng.below(5)])
+    }
   }
+}
+
+test "awkward values, weights, limits and bandwidths keep the rules" (seed: Int) {
+  var rng = random.new(seed)
+  values =
+    List.filled_by(2 + rng.below(5), _ => pick(edit rng) * if rng.chance(0.3) { -1.0 } else { 1.0 })
+  try_awkward_options(edit rng, values, Options {})
+}
+
+test "awkward input keeps the rules on a log scale" (seed: Int) {
+  var rng = random.new(seed)
+  shift = if rng.chance(0.5) { pick(edit rng) } else { 0.0 }
+  values = List.filled_by(2 + rng.below(3), _ => {
+    size = max(pick(edit rng), 5e-324)
+    if size < shift and rng.chance(0.3) { -size } else { size }
+  })
+
+  try_awkward_options(edit rng, values, Options { scale: each(log_scales), shift })
 }
 
 test "any floats at all are refused, or keep the rules" (values: List<F64>, options: Options) {
@@ -104,51 +123,46 @@ test "a weight that underflows beside the other adds no spread, but its value is
   expect_close(ends_of(curve.highest_density_region(0.95)), [-1.95996, 1.95996])
 }
 
+// Tries a few values that are about `spread` from `center`, with limits near them or none.
 // Timestamps and prices are like this. The floats may be as coarse as the bumps are wide.
-test "a small spread far from zero gets a curve that keeps the rules" (seed: Int) {
-  var rng = random.new(seed)
-  offset = [1.0, -1e9, 1e15, 1e-200, 1e300][rng.below(5)]
-  scale = offset.abs() * F64.pow(10.0, -15.0 * rng.float())
+fn try_small_spread(
+  edit rng: random.Rng,
+  center: F64,
+  spread: F64,
+  unevenness: F64,
+  base: Options,
+) {
   values = ([-1.0, 1.0] + List.filled_by(rng.below(8), _ => rng.normal()))
-    .map(value => offset + scale * value)
+    .map(value => center + spread * value)
     .sorted()
 
   gaps = [F64.infinity(), 0.0, 1e-9, 0.5, 9.0 * rng.float()]
-  unevenness = [0.0, 1.0, 10.0][rng.below(3)]
+  along_axis = if base.scale == :plain { spread } else { spread / (center + base.shift) }
   curve = curve_of(values, Options {
+    ..base,
     weights: values.map(_ => (unevenness * rng.normal()).exp()),
-    lower: values[0] - scale * gaps[rng.below(5)],
-    upper: values[values.size - 1] + scale * gaps[rng.below(5)],
-    bandwidth: [Bandwidth.silverman, :sheather_jones, :fixed(scale / 18.0)][rng.below(3)],
+    lower: values[0] - spread * gaps[rng.below(5)],
+    upper: values[values.size - 1] + spread * gaps[rng.below(5)],
+    bandwidth: [Bandwidth.silverman, :sheather_jones, :fixed(along_axis / 18.0)][rng.below(3)],
   })
 
   expect_rules(curve, values, rng.float())
 }
 
-test "awkward input keeps the rules on a log scale" (seed: Int) {
+test "a small spread far from zero gets a curve that keeps the rules" (seed: Int) {
   var rng = random.new(seed)
-  shift = if rng.chance(0.5) { pick(edit rng) } else { 0.0 }
-  values = List.filled_by(2 + rng.below(3), _ => {
-    size = max(pick(edit rng), 5e-324)
-    if size < shift and rng.chance(0.3) { -size } else { size }
-  })
+  center = [1.0, -1e9, 1e15, 1e-200, 1e300][rng.below(5)]
+  spread = center.abs() * F64.pow(10.0, -15.0 * rng.float())
+  unevenness = [0.0, 1.0, 10.0][rng.below(3)]
+  try_small_spread(edit rng, center, spread, unevenness, Options {})
+}
 
-  sorted = values.sorted()
-  options = Options {
-    weights: if rng.chance(0.5) { values.map(_ => max(pick(edit rng), 5e-324)) } else { none },
-    lower: if rng.chance(0.5) { sorted[0] - pick(edit rng) } else { -F64.infinity() },
-    upper: if rng.chance(0.5) { sorted[values.size - 1] + pick(edit rng) } else { F64.infinity() },
-    bandwidth: each(Bandwidth.silverman, :sheather_jones, :fixed(max(pick(edit rng), 5e-324))),
-    observations: [none, none, some(2), some(Int.max_value())][rng.below(4)],
-    scale: each(Scale.log, :log_axis),
-    shift,
-  }
-
-  estimate = kde.estimate(values, options) catch :scale_out_of_range { return }
-  expect (estimate is :point_mass(_)) == values.all(value => value == values[0])
-  if estimate is :smooth(curve) {
-    expect_rules(curve, values, [1e-300, 0.5, 0.9, 1.0 - 1e-16, 1.0][rng.below(5)])
-  }
+test "a small spread gets a curve that keeps the rules on a log scale" (seed: Int) {
+  var rng = random.new(seed)
+  size = [1.0, 1e9, 1e15, 1e-200, 1e300][rng.below(5)]
+  shift = size * [0.0, 1.0, 1.5][rng.below(3)]
+  spread = size * F64.pow(10.0, -2.0 - 13.0 * rng.float())
+  try_small_spread(edit rng, size - shift, spread, 1.0, Options { scale: each(log_scales), shift })
 }
 
 test "a sample among the smallest floats has its region on a log axis" {
@@ -225,28 +239,6 @@ test "a curve has its thinnest regions, wherever its peak lies" (seed: Int) {
   expect curve_of(values, options).highest_density_region(probability).intervals.size == expected
 }
 
-test "a small spread gets a curve that keeps the rules on a log scale" (seed: Int) {
-  var rng = random.new(seed)
-  size = [1.0, 1e9, 1e15, 1e-200, 1e300][rng.below(5)]
-  shift = size * [0.0, 1.0, 1.5][rng.below(3)]
-  spread = size * F64.pow(10.0, -2.0 - 13.0 * rng.float())
-  values = ([-1.0, 1.0] + List.filled_by(rng.below(8), _ => rng.normal()))
-    .map(value => (size - shift) + spread * value)
-    .sorted()
-
-  gaps = [F64.infinity(), 0.0, 1e-9, 0.5, 9.0 * rng.float()]
-  curve = curve_of(values, Options {
-    weights: values.map(_ => rng.normal().exp()),
-    lower: values[0] - spread * gaps[rng.below(5)],
-    upper: values[values.size - 1] + spread * gaps[rng.below(5)],
-    bandwidth: [Bandwidth.silverman, :sheather_jones, :fixed(spread / size / 18.0)][rng.below(3)],
-    scale: each(Scale.log, :log_axis),
-    shift,
-  })
-
-  expect_rules(curve, values, rng.float())
-}
-
 // A few values at the two ends get the widest bumps.
 test "a sample that spans twelve powers of ten gets a curve on a log scale" (seed: Int) {
   var rng = random.new(seed)
@@ -261,7 +253,7 @@ test "a sample that spans twelve powers of ten gets a curve on a log scale" (see
     upper: values[1] * factors[rng.below(4)],
     bandwidth: [Bandwidth.silverman, :sheather_jones][rng.below(2)],
     observations: [none, none, some(3)][rng.below(3)],
-    scale: each(Scale.log, :log_axis),
+    scale: each(log_scales),
   })
 
   expect_rules(curve, values, rng.float())

@@ -3,7 +3,7 @@ import kde { Options, Places, Region, Scale }
 import sim
 import tasks
 import ./support/checks { expect_round_ends }
-import ./support/helpers { curve_of, ends_of, expect_close, held_in, unit_bumps }
+import ./support/helpers { curve_of, ends_of, expect_close, held_in, log_scales, unit_bumps }
 import ./support/samples { random_case, random_logged }
 
 fn label(region: Region) -> Text {
@@ -95,7 +95,7 @@ test "when one end stops at such a limit, the other is still round" {
 }
 
 test "on a log scale, an end stops at -shift" {
-  options = Options { scale: each(Scale.log, :log_axis), shift: 0.25, bandwidth: :fixed(0.1) }
+  options = Options { scale: each(log_scales), shift: 0.25, bandwidth: :fixed(0.1) }
   region = curve_of([0.0, 0.1], options).highest_density_region(0.9, places: 0)
   expect_region(region, "-0.25 to 1", 1.0)
 }
@@ -144,7 +144,7 @@ test "a rounded region holds what it reports, by the plain sum" (
 }
 
 test "so does one on a log scale" (seed: Int, percent: u8, places: Places) {
-  model = random_logged(seed, each(Scale.log, :log_axis))
+  model = random_logged(seed, each(log_scales))
   (curve, probability) = (model.curve(), F64(percent) / 255.0)
   for count in [0, places] {
     expect_round_ends(curve, probability, count)

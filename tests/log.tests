@@ -1,4 +1,5 @@
 import kde { Options }
+import ./support/checks { heights_above_valleys }
 import ./support/helpers { curve_of, ends_of, expect_close, grid, held_in, integral }
 import ./support/logged { Logged }
 import ./support/samples { random_logged }
@@ -119,9 +120,8 @@ test "on log, the modes are the plain sum's peaks, with their prominences" (seed
     }
   }
 
-  valleys = List.filled_by(modes.size - 1, index => {
-    between = grid(model.u(modes[index].x), model.u(modes[index + 1].x), 1000)
-    between.map(u => model.density(model.x(u))).min() else panic("a grid has points")
+  expected = heights_above_valleys(modes, (from, to) => {
+    grid(model.u(from), model.u(to), 1000).map(u => model.density(model.x(u)))
   })
 
   for index, mode in modes {
@@ -131,12 +131,7 @@ test "on log, the modes are the plain sum's peaks, with their prominences" (seed
       expect beside <= mode.density * (1.0 + 1e-11)
     }
 
-    left = modes[..index].find_last_where(other => other.density >= mode.density)
-    right = modes[index + 1..].find_where(other => other.density > mode.density)
-    on_left = if left is some(at) { valleys[at..index].min() } else { none }
-    on_right = if right is some(gap) { valleys[index..index + gap + 1].min() } else { none }
-    saddle = max(on_left else 0.0, on_right else 0.0)
-    expect (mode.prominence * top).is_near(mode.density - saddle, 1e-4 * mode.density)
+    expect (mode.prominence * top).is_near(expected[index], 1e-4 * mode.density)
   }
 }
 

@@ -1,5 +1,6 @@
 import kde { Options }
 import random
+import ./support/checks { heights_above_valleys }
 import ./support/helpers { curve_of, grid, unit_bumps }
 import ./support/samples { random_case }
 
@@ -155,17 +156,8 @@ test "a mode's prominence is its height above the plain curve's valleys" (seed: 
   model = random_case(seed)
   modes = model.curve().modes()
   top = modes.map(mode => mode.density).max() else panic("expected a mode")
-  valleys = List.filled_by(modes.size - 1, index => {
-    xs = grid(modes[index].x, modes[index + 1].x, 200)
-    xs.map(x => model.density(x)).min() else panic("a grid has points")
-  })
+  expected =
+    heights_above_valleys(modes, (from, to) => { grid(from, to, 200).map(x => model.density(x)) })
 
-  for index, mode in modes {
-    left = modes[..index].find_last_where(other => other.density >= mode.density)
-    right = modes[index + 1..].find_where(other => other.density > mode.density)
-    on_left = if left is some(at) { valleys[at..index].min() } else { none }
-    on_right = if right is some(gap) { valleys[index..index + gap + 1].min() } else { none }
-    saddle = max(on_left else 0.0, on_right else 0.0)
-    expect mode.prominence.is_near((mode.density - saddle) / top, 1e-4)
-  }
+  for index, mode in modes { expect mode.prominence.is_near(expected[index] / top, 1e-4) }
 }

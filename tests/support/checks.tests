@@ -1,5 +1,5 @@
 // Checks of a curve's answers that several files make.
-import kde { Curve, Places }
+import kde { Curve, Mode, Places }
 import ./helpers { ends_of }
 
 // Checks some quantiles, and those of 0 and 1, against the curve's other answers.
@@ -60,4 +60,21 @@ fn round_neighbors(x: F64, places: Places) -> (F64, F64) {
 
 fn decimal(count: Int, places: Places) -> F64 {
   "{count}e{-places}".to_float() else panic("a decimal is a number")
+}
+
+// Returns how far each mode stands above the valley that leads to a higher one. `scan` reads a
+// model's density at many places between two values.
+pub fn heights_above_valleys(modes: [Mode], scan: fn(F64, F64) -> List<F64>) -> List<F64> {
+  valleys = List.filled_by(modes.size - 1, index => {
+    scan(modes[index].x, modes[index + 1].x).min() else panic("a scan has points")
+  })
+
+  List.filled_by(modes.size, index => {
+    density = modes[index].density
+    left = modes[..index].find_last_where(other => other.density >= density)
+    right = modes[index + 1..].find_where(other => other.density > density)
+    on_left = if left is some(at) { valleys[at..index].min() } else { none }
+    on_right = if right is some(gap) { valleys[index..index + gap + 1].min() } else { none }
+    density - max(on_left else 0.0, on_right else 0.0)
+  })
 }
