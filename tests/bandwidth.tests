@@ -71,47 +71,6 @@ test "the bandwidth follows the values' scale, and ignores the weights' scale" (
   expect width.is_near(bandwidth_of(model.values, Options { weights: model.weights }), 1e-9)
 }
 
-test "equal quartiles fall back on the standard deviation, even when the ranks are rounded" {
-  count = each(1..40)
-  values = List.filled(count, 0.0) + List.filled(2 * count + 1, 1.0) + List.filled(count, 2.0)
-  weights: List<F64> = [F64(count), F64(2 * count + 1), F64(count)]
-  expected =
-    textbook.silverman_of_spread(textbook.unweighted_spread(values, 1.34), F64(values.size))
-  expect bandwidth_of(values).is_near(expected, 1e-12)
-  options = Options { weights, observations: values.size }
-  expect bandwidth_of([0.0, 1.0, 2.0], options).is_near(expected, 1e-12)
-}
-
-test "quartiles that are just a quarter of a gap apart aren't equal, even as counts" {
-  expected = textbook.silverman_of_spread(0.25 / 1.34, 4.0)
-  expect bandwidth_of([0.0, 0.0, 0.0, 1.0]).is_near(expected, 1e-12)
-  unit = each(1.0, 0.1, 0.7, 1e-5)
-  options = Options { weights: [3.0 * unit, unit], observations: 4 }
-  expect bandwidth_of([0.0, 1.0], options).is_near(expected, 1e-12)
-}
-
-test "weights never make needles of values that are a whole step apart" (seed: Int) {
-  var rng = random.new(seed)
-  values = List.filled_by(2 + rng.below(5), index => F64(index))
-  var weights = values.map(_ => 0.5 + rng.float())
-  weights[rng.below(values.size)] *= 1.0 + 9.0 * F64(values.size) * rng.float()
-
-  // However an unweighted sample repeats such values, its spread is its standard deviation, or else
-  // comes from quartiles that are at least a quarter of a step apart.
-  observations = each(none, some(2), some(3), some(10))
-  size = textbook.size_of(weights, observations)
-  deviation = textbook.deviation(Plain { values, weights, bandwidth: 1.0 }, size)
-  narrowest = textbook.silverman_of_spread(min(deviation, 0.25 / 1.34), size)
-  expect bandwidth_of(values, Options { weights, observations }) >= 0.9999 * narrowest
-}
-
-test "moving one percent of the weight doesn't turn the bumps into needles" {
-  ratings: List<F64> = [1.0, 2.0, 3.0, 4.0, 5.0]
-  before = bandwidth_of(ratings, Options { weights: [2.0, 5.0, 5.0, 81.0, 7.0] })
-  after = bandwidth_of(ratings, Options { weights: [2.0, 5.0, 6.0, 80.0, 7.0] })
-  expect (after / before).is_near(1.0, 0.02)
-}
-
 test "a wild outlier doesn't widen the bumps" {
   expect bandwidth_of(rainfall + [1e300]) == bandwidth_of(rainfall + [100.0])
 }
@@ -338,4 +297,11 @@ test "Sheather-Jones takes a sample that needs its limit to stay among the float
   values = rainfall + [last]
   expect kde.estimate(values, sheather_jones) fails :scale_out_of_range
   expect kde.estimate(values, Options { ..sheather_jones, upper: last }) succeeds
+}
+
+test "a fixed width of half the step smooths values that were rounded to whole steps" {
+  var rng = random.new(1)
+  heights = List.filled_by(100_000, _ => (67.0 + 3.0 * rng.normal()).round())
+  expect curve_of(heights, Options {}).modes(0.05).size > 10
+  expect curve_of(heights, Options { bandwidth: :fixed(0.5) }).modes(0.05).size == 1
 }

@@ -1,4 +1,4 @@
-import kde { Options }
+import kde { Bandwidth, Options }
 import random
 import sim
 import tasks
@@ -51,6 +51,11 @@ test "a probability or a prominence outside 0 to 1 is the caller's bug" {
 test "one distinct value is a point mass, even when a bandwidth is given" {
   options = Options { weights: [1.0, 0.0, 2.0], bandwidth: :fixed(1.0) }
   expect kde.estimate([4.0, 7.0, 4.0], options) is :point_mass(value) and value == 4.0
+}
+
+test "two values that differ only by rounding aren't a point mass" {
+  options = Options { bandwidth: each(Bandwidth.silverman, :sheather_jones) }
+  expect kde.estimate([0.3, 0.1 + 0.2], options) is :smooth(_)
 }
 
 test "a bandwidth that can't make a curve is refused" {

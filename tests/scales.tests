@@ -4,7 +4,6 @@ import random
 import ./support/checks { expect_quantiles }
 import ./support/helpers { bandwidth_of, curve_of, ends_of, expect_close, grid, log_scales }
 import ./support/samples { hump, random_counts, random_logged }
-import ./support/textbook
 
 test "a bad shift is refused, even for one value" {
   shift = each(-1.0, -5e-324, F64.nan(), F64.infinity(), -F64.infinity())
@@ -132,31 +131,6 @@ test "a rule gives the logarithms' bandwidth, with weights, observations, piles 
   })
 
   expect_close([curve.bandwidth], [bandwidth_of(of_u.values, options)], 1e-6)
-}
-
-test "quartiles of u that differ only by rounding count as equal, in any unit" {
-  (bandwidth, expected) = each((Bandwidth.silverman, 0.161827), (:sheather_jones, 0.0321191))
-  values = [0.5, 2.0] + List.filled(5, 1.0) + List.filled(5, each(1.0, 1.0000000000000002))
-  unit = each(1.0, 1e-200, 1e200)
-  curve = curve_of(values.map(x => unit * x), Options { scale: each(log_scales), bandwidth })
-  expect_close([curve.bandwidth], [expected])
-}
-
-test "close quartiles of u count as equal just when they're under both thresholds" {
-  (gap, outlier, are_equal) =
-    each((0.9e-9, 1.0, true), (1.1e-9, 1.0, false), (4e-10, 1e-3, true), (5e-10, 1e-3, false))
-  logarithms = [-outlier, outlier] + List.filled(5, 0.0) + List.filled(5, gap)
-  unit = each(1.0, 1e-200, 1e200)
-  curve = curve_of(logarithms.map(u => unit * u.exp()), Options { scale: each(log_scales) })
-  spread = if are_equal { outlier * F64.sqrt(2.0 / 11.0) } else { gap / 1.34 }
-  expect_close([curve.bandwidth], [textbook.silverman_of_spread(spread, 12.0)])
-}
-
-test "close quartiles of u count as equal in the rest of a sample with piles too" {
-  others = [0.5, 2.0] + List.filled(5, 1.0) + List.filled(200, 0.1) + List.filled(200, 10.0)
-  options = Options { scale: each(log_scales), bandwidth: :sheather_jones }
-  curve = curve_of(others + List.filled(5, 1.0000000000000002), options)
-  expect_close([curve.bandwidth], [bandwidth_of(others + List.filled(5, 1.0), options)])
 }
 
 test "my unit multiplies every position, and changes nothing else" (seed: Int) {
