@@ -158,7 +158,7 @@ fn expect_sheather_jones(model: Plain, observations: Int?) {
   expect (width / max(whole, min(of_rest, silverman))).is_near(1.0, 1e-7)
 }
 
-test "Sheather-Jones solves that equation with weights and observations too" (seed: Int) {
+test "Sheather-Jones solves the paper's equation with weights and observations too" (seed: Int) {
   expect_sheather_jones(random_case(seed), each(none, some(2), some(500)))
 }
 

@@ -259,7 +259,7 @@ test "a sample that spans twelve powers of ten gets a curve on a log scale" (see
   expect_rules(curve, values, rng.float())
 }
 
-test "so does one whose upper limit makes Sheather-Jones choose very wide bumps" {
+test "a sample gets a curve on log even if its upper limit makes Sheather-Jones very wide" {
   values: List<F64> = [1.0, 4e5, 1e12, 1e12]
   curve = curve_of(values, Options { scale: :log, upper: 1e16, bandwidth: :sheather_jones })
   expect curve.bandwidth > 17.0

@@ -61,7 +61,7 @@ test "an end that goes up to zero has no minus sign" {
   expect region.intervals[0].high.bits() == 0
 }
 
-test "nor has one at a limit of -0" {
+test "a round end at a limit of -0 has no minus sign" {
   above = curve_of([0.1, 0.2], Options { ..unit_bumps, lower: -0.0, scale: each(Scale.all) })
   below = curve_of([-0.1, -0.2], Options { ..unit_bumps, upper: -0.0 })
   expect above.highest_density_region(0.9, places: 0).intervals[0].low.bits() == 0
@@ -89,7 +89,7 @@ test "an end stops at a limit that isn't round" {
   expect_region(curve.highest_density_region(each(0.5, 1.0), places: 0), "0.25 to 2.75", 1.0)
 }
 
-test "when one end stops at such a limit, the other is still round" {
+test "when one end stops at a limit that isn't round, the other is still round" {
   curve = curve_of([0.4, 1.0], Options { bandwidth: :fixed(0.2), lower: 0.25 })
   expect_region(curve.highest_density_region(0.9, places: 1), "0.25 to 1.2", 0.920657)
 }
@@ -143,7 +143,11 @@ test "a rounded region holds what it reports, by the plain sum" (
   }
 }
 
-test "so does one on a log scale" (seed: Int, percent: u8, places: Places) {
+test "a rounded region on a log scale holds what it reports, by the plain sum" (
+  seed: Int,
+  percent: u8,
+  places: Places,
+) {
   model = random_logged(seed, each(log_scales))
   (curve, probability) = (model.curve(), F64(percent) / 255.0)
   for count in [0, places] {

@@ -70,7 +70,7 @@ test "light values don't part quartiles that count as equal" {
   expect_close([by_equation.bandwidth], [11.5134])
 }
 
-test "light values don't part them from below, or on a log axis" {
+test "light values don't part equal quartiles from below, or on a log axis" {
   options = Options { weights: weights_of(87.0, each(0.0, 1e-30, 1e-9), 13.0) }
   negated = curve_of(values_from(0.0).map(value => -value), options)
   logged = curve_of(values_from(1.0), Options { ..options, scale: :log_axis })
@@ -149,7 +149,7 @@ test "without weights no value is light, however few the observations" {
   expect_close([bandwidth_of(values, Options { observations: 2 })], [expected])
 }
 
-test "nor is one that stands for an observation, however large the other counts" {
+test "a value that stands for an observation isn't light, however large the other counts" {
   options = Options { weights: [1.0, 2_999_999.0, 1.0, 999_999.0], observations: 4_000_000 }
   expected = textbook.silverman_of_spread(0.25 / 1.34, 4e6)
   expect_close([bandwidth_of([-1.0, 0.0, 1.0, 2.0], options)], [expected])

@@ -33,7 +33,7 @@ test "a flat curve gives up just as much of itself as is asked for" {
   expect region.intervals.size == 1 and length_of(region).is_near(probability, 1e-9)
 }
 
-test "so does a flat shelf beside a peak" {
+test "a flat shelf beside a peak gives up just as much of itself as is asked for" {
   values = grid(0.25, 99.75, 199) + List.filled(50, 30.0)
   curve = curve_of(values, Options { ..unit_bumps, lower: 0.0, upper: 100.0 })
   region = curve.highest_density_region(0.6)
