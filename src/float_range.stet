@@ -42,9 +42,9 @@ fn has_finite_ends(first: Island, last: Island, limits: Limits, axis: Axis) -> B
 // On :log, dividing by x + shift mustn't make a height or a density overflow. Nor may it set the
 // two ends of the curve so far apart that an underflow at one could outweigh the other.
 fn has_room_to_tilt(first: Island, last: Island, total_weight: F64, unit: F64) -> Bool {
-  least = first.divisor_at(first.start)
+  least = first.above_floor_at(first.start)
   least * min(1.0 / total_weight, unit) >= F64.smallest_normal()
-    and (last.divisor_at(last.end) / least).is_finite()
+    and (last.above_floor_at(last.end) / least).is_finite()
 }
 
 // No visible part of the curve may lie between the floor and the first float above it.

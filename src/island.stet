@@ -4,18 +4,14 @@
 // in positions keeps full precision whatever the scale of the sample, even for an outlier so large
 // that its whole bump falls between two floats.
 //
-// A *height* is weight per bandwidth. On :log, that's divided by x + shift, which leaves each bump
-// its shape, but makes it *lean*: one whose width is h peaks h bandwidths below its value.
+// A *height* is weight per bandwidth. On :log it's tilted, as tilt.stet explains.
 import ./axis { Axis }
 import ./cell { Bump, Cell, Order, cell_width, reach }
 import ./grid
 import ./position { Position }
 import ./ruler { Ruler }
 import ./sample { Limits, Observation }
-
-// This distance in u is 260 powers of ten, which leaves room among the floats for the sample
-// itself.
-const deepest = 600.0
+import ./tilt { Tilt }
 
 // A chart ends this many bandwidths past the outermost peaks, where a bump has 0.03% of its height.
 const visible_reach = 4.0
@@ -28,7 +24,7 @@ const visible_reach = 4.0
 pub type Island {
   ruler: Ruler,
   span: Position,
-  lean: F64,
+  tilt: Tilt,
   pub readonly start: Position,
   pub readonly end: Position,
   cells: List<Cell>,
@@ -43,8 +39,8 @@ pub fn split(
   unit: F64,
   axis: Axis = Axis {},
 ) -> List<Island> {
-  lean = lean_of(observations, limits, unit, axis)
-  widest_gap = reach + reach_down(lean)
+  tilt = Tilt(axis, unit, limits.lower, observations[observations.size - 1].value)
+  widest_gap = reach + tilt.reach_down()
 
   var islands = List<Island>(), first = 0
   for next in 1..=observations.size {
@@ -52,7 +48,7 @@ pub fn split(
       or axis.distance(observations[next - 1].value, observations[next].value) / unit > widest_gap
 
     if is_break {
-      islands.push(Island(observations[first..next], limits, unit, axis, lean))
+      islands.push(Island(observations[first..next], limits, unit, axis, tilt))
       first = next
     }
   }
@@ -60,45 +56,31 @@ pub fn split(
   islands
 }
 
-// No bump needs following past the lower limit. That keeps wide ones from taking many reflections.
-fn lean_of(observations: [Observation], limits: Limits, unit: F64, axis: Axis) -> F64 {
-  if axis.scale != :log { return 0.0 }
-
-  min(unit, axis.distance(limits.lower, observations[observations.size - 1].value) / unit)
-}
-
-// Returns how far below its value a bump is as low as it is at `reach` above. A very wide one
-// stops short of that, at `deepest`, but never within `reach` of its peak.
-fn reach_down(lean: F64) -> F64 {
-  mirrored = reach + 2.0 * lean
-  if mirrored * lean <= deepest { mirrored } else { max(deepest / lean, reach + lean) }
-}
-
 fn Island.new(
   observations: [Observation],
   limits: Limits,
   unit: F64,
   axis: Axis,
-  lean: F64,
+  tilt: Tilt,
 ) -> Island {
   require not observations.is_empty()
 
   // A cell's series has to be accurate at its peak, and the further off that is, the narrower the
   // cell has to be.
   var ruler = Ruler(axis, unit, observations[0].value)
-  own = gather_cells(observations, edit ruler, cell_width / max(lean, 1.0))
+  own = gather_cells(observations, edit ruler, cell_width / max(tilt.lean(), 1.0))
 
   span = ruler.position_of(observations[observations.size - 1].value)
   (lower, upper) = (ruler.position_of(limits.lower), ruler.position_of(limits.upper))
-  below = reflections(own, lower, upper, reach_down(lean))
-  above = reflections(own.reversed(), upper, lower, reach_down(lean))
+  below = reflections(own, lower, upper, tilt.reach_down())
+  above = reflections(own.reversed(), upper, lower, tilt.reach_down())
   cells = below.reversed() + own + above
   var weight_before: List<F64> = [0.0]
   for index, cell in cells { weight_before.push(weight_before[index] + cell.weight()) }
 
-  start = max(lower, Position(-reach_down(lean)))
+  start = max(lower, Position(-tilt.reach_down()))
   end = min(upper, span.plus(reach))
-  var made = Island { ruler, span, lean, start, end, cells, weight_before, weight_outside: 0.0 }
+  var made = Island { ruler, span, tilt, start, end, cells, weight_before, weight_outside: 0.0 }
 
   made.weight_outside = made.weight_below(start)
   made
@@ -149,7 +131,7 @@ pub fn Island.value_at(self, position: Position) -> F64 { @ruler.value_at(positi
 // second. They're the first value's peak and the last value, unless a limit is close enough to
 // reflect those.
 pub fn Island.uneven_part(self) -> (Position, Position) {
-  first = if @start > Position(-reach_down(@lean)) { @start } else { Position(0.0 - @lean) }
+  first = if @start > Position(-@tilt.reach_down()) { @start } else { Position(0.0 - @tilt.lean()) }
   (first, if @end < @span.plus(reach) { @end } else { @span })
 }
 
@@ -158,34 +140,17 @@ pub fn Island.visible_start(self) -> Position { max(@start, @uneven_part().0.plu
 
 pub fn Island.visible_end(self) -> Position { min(@end, @uneven_part().1.plus(visible_reach)) }
 
-// Says whether heights are divided by x + shift. If so, a hill can be next to nothing beside
-// another and still have as much weight.
-pub fn Island.is_tilted(self) -> Bool { @ruler.axis.scale == :log }
+pub fn Island.is_tilted(self) -> Bool { @tilt is :leaning(_) }
 
-// Returns x + shift at a position.
-pub fn Island.divisor_at(self, position: Position) -> F64 { @ruler.divisor_at(position) }
+pub fn Island.above_floor_at(self, position: Position) -> F64 { @ruler.above_floor_at(position) }
 
 // Like the methods below, this takes only positions within the limits.
 pub fn Island.height(self, position: Position) -> F64 { @derivative(position, 0) }
 
 pub fn Island.derivative(self, position: Position, order: Order) -> F64 {
-  if @is_tilted() {
-    @tilted_derivative(position, order)
-  } else {
-    @bumps_derivative(position, order)
-  }
-}
+  if not @is_tilted() { return @bumps_derivative(position, order) }
 
-// This is the product rule, for the sum of the bumps times exp(-unit * position).
-fn Island.tilted_derivative(self, position: Position, order: Order) -> F64 {
-  var sum = 0.0, coefficient = 1.0
-  for k in reverse 0..=order {
-    sum += coefficient * @bumps_derivative(position, k)
-    coefficient *= -@ruler.unit * F64(k) / F64(order - k + 1)
-  }
-
-  // Far below the island, the divisor can be zero too.
-  if sum == 0.0 { 0.0 } else { sum / @divisor_at(position) }
+  tilt.derivative(@ruler, position, order, k => @bumps_derivative(position, k))
 }
 
 fn Island.bumps_derivative(self, position: Position, order: Order) -> F64 {
@@ -212,7 +177,7 @@ pub fn Island.roughness(self, order: Order) -> F64 {
 // Returns the range of the cells whose bumps reach a position. One that's reflected at the lower
 // limit reaches as far up as the others do down.
 fn Island.cells_in_reach(self, position: Position) -> (Int, Int) {
-  far = reach_down(@lean)
+  far = @tilt.reach_down()
   first = @cells.partition_point(cell => position.minus(cell.center) >= far)
   count = @cells[first..].partition_point(cell => cell.center.minus(position) < far)
   (first, first + count)

@@ -9,8 +9,7 @@ import ./position { Position }
 type Mark { value: F64, position: Position }
 
 // `unit` is the bandwidth. The marks ascend.
-pub type Ruler { pub readonly axis: Axis, pub readonly unit: F64, marks: List<Mark> }
-  where marks.size > 0
+pub type Ruler { axis: Axis, pub readonly unit: F64, marks: List<Mark> } where marks.size > 0
 
 pub fn Ruler.new(axis: Axis, unit: F64, origin: F64) -> Ruler {
   Ruler { axis, unit, marks: [Mark { value: origin, position: Position(0.0) }] }
@@ -39,7 +38,7 @@ pub fn Ruler.value_at(self, position: Position) -> F64 {
 }
 
 // Returns x + shift at a position.
-pub fn Ruler.divisor_at(self, position: Position) -> F64 {
+pub fn Ruler.above_floor_at(self, position: Position) -> F64 {
   near = @last_mark(mark => mark.position <= position)
   @axis.above_floor(near.value, position.minus(near.position) * @unit)
 }
