@@ -3,7 +3,7 @@
 //
 //     normal(u - d) = normal(u) * sum over k of He_k(u) * d^k / k!
 //
-// Positions here are in bandwidths, so each bump is the standard normal density.
+// Positions count in units of a bump's width, so each bump is the standard normal density.
 import math { tau }
 import ./position { Position }
 import ./sample { longest_plain_sum }

@@ -9,10 +9,10 @@ import ./roots
 // A rise or a dip that's under this share of the highest peak is taken for rounding noise.
 pub const noise = 1e-10
 
-// Positions are found to within this many bandwidths.
+// Positions are found to within this many units.
 pub const precision = 1e-12
 
-// The scan reads the curve at least this often, in bandwidths.
+// The scan reads the curve at least this often, in units.
 const scan_step = 0.25
 
 pub data Spot { position: Position, height: F64 }

@@ -1,10 +1,7 @@
 // An island is a run of values whose bumps overlap, and that no other value's bump reaches.
+// A place along it is a Position, which is counted in units.
 //
-// A *position* is a distance from the island's first value along the axis, in bandwidths. Working
-// in positions keeps full precision whatever the scale of the sample, even for an outlier so large
-// that its whole bump falls between two floats.
-//
-// A *height* is weight per bandwidth. On :log it's tilted, as tilt.stet explains.
+// A *height* is weight per unit. On :log it's tilted, as tilt.stet explains.
 import ./axis { Axis }
 import ./cell { Bump, Cell, Order, cell_width, reach }
 import ./grid
@@ -13,7 +10,7 @@ import ./ruler { Ruler }
 import ./sample { Limits, Observation }
 import ./tilt { Tilt }
 
-// A chart ends this many bandwidths past the outermost peaks, where a bump has 0.03% of its height.
+// A chart ends this many units past the outermost peaks, where a bump has 0.03% of its height.
 const visible_reach = 4.0
 
 // `span` is the position of the last value.
@@ -32,7 +29,7 @@ pub type Island {
   weight_outside: F64,
 }
 
-// Splits sorted observations into islands. `unit` is the bandwidth.
+// Splits sorted observations into islands, whose bumps are `unit` wide.
 pub fn split(
   observations: [Observation],
   limits: Limits,

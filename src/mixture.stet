@@ -9,8 +9,7 @@ import ./sample { Limits, Sample }
 // A wider one gives the same curve, and would only need more reflections.
 const flat_width = 3.0
 
-// `unit` is the length that the islands' positions count in. weight_before[i] is the weight of
-// islands[..i].
+// `unit` is the bandwidth, capped by `flat_width`. weight_before[i] is the weight of islands[..i].
 pub type Mixture {
   pub readonly unit: F64,
   pub readonly islands: List<Island>,

@@ -1,8 +1,12 @@
-// A place along an island, in bandwidths from its first value.
+// A *position* is a place along an island, as a distance along the axis from its first value. It's
+// counted in *units*, and a unit is the standard deviation of the bumps that are summed. That's the
+// bandwidth, unless `Mixture.new` has capped it between two close limits. Working in positions
+// keeps full precision whatever the scale of the sample, even for an outlier so large that its
+// whole bump falls between two floats.
 //
-// An island can be many millions of bandwidths long, and one float would leave too few digits for
-// the shape of a bump at its far end. So a position is the sum of two: the nearest float, and what
-// that leaves over. The distance between two positions is then right to its own last digit.
+// An island can be many millions of units long, and one float would leave too few digits for the
+// shape of a bump at its far end. So a position is the sum of two: the nearest float, and what that
+// leaves over. The distance between two positions is then right to its own last digit.
 
 pub type Position { nearest: F64, rest: F64 }
 

@@ -8,7 +8,7 @@ import ./position { Position }
 
 type Mark { value: F64, position: Position }
 
-// `unit` is the bandwidth. The marks ascend.
+// `unit` is how long one unit of position is along the axis. The marks ascend.
 pub type Ruler { axis: Axis, pub readonly unit: F64, marks: List<Mark> } where marks.size > 0
 
 pub fn Ruler.new(axis: Axis, unit: F64, origin: F64) -> Ruler {
@@ -24,7 +24,7 @@ pub fn Ruler.mark(edit self, value: F64) -> Position {
   position
 }
 
-// Returns the distance in bandwidths from one value to another.
+// Returns the distance in units from one value to another.
 pub fn Ruler.distance(self, from: F64, to: F64) -> F64 { @axis.distance(from, to) / @unit }
 
 pub fn Ruler.position_of(self, value: F64) -> Position {

@@ -2,7 +2,7 @@
 
 part of curve
 
-// Points on a chart are at most this many bandwidths apart, wherever the curve isn't zero.
+// Points on a chart are at most this many units apart, wherever the curve isn't zero.
 const max_chart_step = 0.125
 
 pub data Point { x: F64, density: F64 }
@@ -32,7 +32,7 @@ pub fn Curve.points(self) -> List<Point> {
 }
 
 // On :log, points that are evenly spaced in u are joined by lines that are straight in x. For a
-// step of s bandwidths of h, that changes the area by up to s^2 * (h / 5 + h^2 / 6), which this
+// step of s units of h, that changes the area by up to s^2 * (h / 5 + h^2 / 6), which this
 // keeps under 7e-5. That's also close enough for the line to follow the curve as well as on other
 // scales.
 fn chart_step(island: Island, unit: F64) -> F64 {
