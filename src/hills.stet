@@ -18,8 +18,17 @@ const scan_step = 0.25
 pub data Spot { position: Position, height: F64 }
 
 // A hill whose peak is at a limit has only one slope, so its peak is also its start or its end.
-// `summit` is its greatest height. The peak of a flat top can be lower than that by up to `noise`.
-pub data Hill { start: Spot, peak: Spot, end: Spot, summit: F64 }
+// Each spot always has the island's own height at its position.
+pub data Hill {
+  start: Spot,
+
+  // Where the hill's mode is. On a flat top that's the middle, which needn't be the highest spot.
+  peak: Spot,
+  end: Spot,
+
+  // The greatest height, which is only for ranking hills. It's the peak's, unless the top is flat.
+  summit: F64,
+}
 
 // A hill of mixture.islands[island].
 pub data PlacedHill { island: Size, hill: Hill }

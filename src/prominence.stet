@@ -6,30 +6,36 @@ import ./hills { Hill }
 // Rounding can make equal peaks differ by up to this share of their height.
 const tie_share = 1e-12
 
-// Gives peaks that differ only by rounding the same height. Allowing for that in each comparison
-// wouldn't do, since three close peaks could then each count as higher than another.
-pub fn level_ties(edit row: [Hill]) {
-  var level = F64.infinity(), peak_height = 0.0
-  for index in List.filled_by(row.size, i => i).sorted_by(i => -row[i].summit) {
-    edit hill = row[index]
-    if hill.summit >= level * (1.0 - tie_share) {
-      hill.summit = level
-      hill.peak.height = peak_height
-    } else {
-      (level, peak_height) = (hill.summit, hill.peak.height)
-    }
-  }
-}
+// How a peak stands among the others in its row. Peaks that count as equal get the same `height`.
+pub data Standing { height: F64, prominence: F64 }
 
-// Returns the prominence of each hill in a row.
-pub fn of_each(row: [Hill]) -> List<F64> {
+pub fn of_each(row: [Hill]) -> List<Standing> {
   claim result.size == row.size
 
-  forward = row.map(hill => Climb { from: hill.start.height, to: hill.summit })
-  backward = row.reversed().map(hill => Climb { from: hill.end.height, to: hill.summit })
+  leaders = tie_leaders(row)
+  summits = leaders.map(leader => row[leader].summit)
+  forward = List.filled_by(row.size, i => Climb { from: row[i].start.height, to: summits[i] })
+  backward = List.filled_by(row.size, i => Climb { from: row[i].end.height, to: summits[i] })
   left = saddles(forward, (earlier, peak) => earlier >= peak)
-  right = saddles(backward, (later, peak) => later > peak).reversed()
-  List.filled_by(row.size, index => row[index].summit - max(left[index], right[index]))
+  right = saddles(backward.reversed(), (later, peak) => later > peak).reversed()
+  List.filled_by(row.size, index => Standing {
+    height: row[leaders[index]].peak.height,
+    prominence: summits[index] - max(left[index], right[index]),
+  })
+}
+
+// For each hill, returns the index of the highest one that it ties with, which may be itself.
+// Allowing for rounding in each comparison wouldn't do, since three close peaks could then each
+// count as higher than another.
+fn tie_leaders(row: [Hill]) -> List<Int> {
+  var leaders = List.filled_by(row.size, index => index)
+  descending = leaders.sorted_by(index => -row[index].summit)
+  for rank in 1..descending.size {
+    (index, leader) = (descending[rank], leaders[descending[rank - 1]])
+    if row[index].summit >= row[leader].summit * (1.0 - tie_share) { leaders[index] = leader }
+  }
+
+  leaders
 }
 
 type Climb { from: F64, to: F64 }

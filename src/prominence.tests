@@ -13,19 +13,22 @@ fn row_of(heights: [F64]) -> List<Hill> {
   })
 }
 
-expect of_each(row_of([0.0, 9.0, 1.0, 4.0, 3.0, 6.0, 2.0, 8.0, 0.0])) == [9.0, 1.0, 4.0, 7.0]
+fn prominences_of(heights: [F64]) -> List<F64> {
+  of_each(row_of(heights)).map(standing => standing.prominence)
+}
+
+expect prominences_of([0.0, 9.0, 1.0, 4.0, 3.0, 6.0, 2.0, 8.0, 0.0]) == [9.0, 1.0, 4.0, 7.0]
 
 // Twin peaks with a shallow dip make one prominent peak, and not none or two.
-expect of_each(row_of([0.0, 5.0, 4.0, 5.0, 0.0])) == [5.0, 1.0]
+expect prominences_of([0.0, 5.0, 4.0, 5.0, 0.0]) == [5.0, 1.0]
 
 // A peak at a limit is measured on its open side.
-expect of_each(row_of([4.0, 4.0, 1.0, 6.0, 0.0])) == [3.0, 6.0]
+expect prominences_of([4.0, 4.0, 1.0, 6.0, 0.0]) == [3.0, 6.0]
 
 test "peaks within rounding of a higher one are raised to it, and no others" {
-  var row = row_of([0.0, 1.0 - 1.4e-12, 0.5, 1.0 - 0.7e-12, 0.5, 1.0, 0.0])
-  level_ties(edit row)
-  expect row.map(hill => hill.peak.height) == [1.0 - 1.4e-12, 1.0, 1.0]
-  expect row.all(hill => hill.summit == hill.peak.height)
+  found = of_each(row_of([0.0, 1.0 - 1.4e-12, 0.5, 1.0 - 0.7e-12, 0.5, 1.0, 0.0]))
+  expect found.map(standing => standing.height) == [1.0 - 1.4e-12, 1.0, 1.0]
+  expect found.map(standing => standing.prominence) == [1.0 - 1.4e-12 - 0.5, 1.0, 0.5]
 }
 
 // Walks from a peak until it meets a higher one, and returns the lowest height on the way. That's 0
@@ -51,7 +54,7 @@ test "each prominence is what a walk to the next higher peak finds" (seed: Int) 
     heights.extend([peak, rng.float() * min(peak, 4.0)].map(height => height.floor()))
   }
 
-  for index, found in of_each(row_of(heights)) {
+  for index, found in prominences_of(heights) {
     peak = 2 * index + 1
     saddle = max(plain_saddle(heights, peak, -1), plain_saddle(heights, peak, 1))
     expect found == heights[peak] - saddle

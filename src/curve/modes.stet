@@ -18,15 +18,14 @@ pub fn Curve.modes(self, min_prominence: Share = 0.0) -> List<Mode> {
   }
 
   row = hills.row_of(@mixture)
-  var leveled = row.map(placed => placed.hill)
-  prominence.level_ties(edit leveled)
-  prominences = prominence.of_each(leveled)
+  standings = prominence.of_each(row.map(placed => placed.hill))
+  prominences = standings.map(standing => standing.prominence)
   highest = prominences.max() else panic("every island has a hill")
   if not (0.0 < highest < F64.infinity()) { panic("a mixture has weight") }
 
   modes = List.filled_by(row.size, index => Mode {
     x: @bounds().value_at(@mixture.islands[row[index].island], row[index].hill.peak.position),
-    density: @mixture.density_of(leveled[index].peak.height),
+    density: @mixture.density_of(standings[index].height),
     prominence: prominences[index] / highest,
   })
 
