@@ -12,6 +12,9 @@ import ./roots
 const full_depth = 40.0
 const depth_precision = 1e-9
 
+// The last step finds a share of the way between the stretches of two close depths, to within this.
+const progress_precision = 1e-12
+
 // A range of positions in mixture.islands[island].
 pub data Stretch { island: Size, from: Position, to: Position }
 
@@ -37,7 +40,7 @@ pub fn part(mixture: Mixture, share: F64) -> Part {
   // stretch is as good as the rest, so this takes just as much of it as is needed.
   inner = above(mixture, row, level_at(top, shallow))
   outer = above(mixture, row, level_at(top, deep))
-  (_, progress) = roots.narrow(0.0, 1.0, hills.precision, progress => {
+  (_, progress) = roots.narrow(0.0, 1.0, progress_precision, progress => {
     share_in(mixture, blend(inner, outer, progress)) - share
   })
 

@@ -6,11 +6,28 @@ import ./mixture { Mixture }
 import ./position { Position }
 import ./roots
 
-// A rise or a dip that's under this share of the highest peak is taken for rounding noise.
-pub const noise = 1e-10
+// Heights that differ by under this share may differ only by rounding, so no answer may depend on
+// which is higher. Each of the four thresholds below follows from it.
+const noise = 1e-10
+
+// A dip parts two hills only if it's deeper than this share of the island's tallest spot, or on
+// :log, of the lower of its two sides.
+const least_dip = noise
+
+// A hill's top is all of it that's within this share of its summit.
+const top_share = noise
+
+// A derivative whose change between two spots is under this share of their height is flat there.
+// Spots are close, so a peak or a dip that hides in such a step is at most about that share too,
+// and a hundredth keeps it well under the least dip that counts.
+const flat_change = 0.01 * noise
+
+// A peak that's less prominent than this isn't a mode. A hill is judged within its own island, so
+// this is what leaves out one that's next to nothing beside the whole curve's highest.
+pub const least_prominence = noise
 
 // Positions are found to within this many units.
-pub const precision = 1e-12
+const position_precision = 1e-12
 
 // The scan reads the curve at least this often, in units.
 const scan_step = 0.25
@@ -55,7 +72,7 @@ pub fn find(island: Island) -> List<Hill> {
 
     // A region may need a tilted hill however low it is, so that's judged by its own height.
     rim = min(spots[top].height, spot.height)
-    least_step = noise * if island.is_tilted() { rim.abs() } else { tallest }
+    least_step = least_dip * if island.is_tilted() { rim.abs() } else { tallest }
     if rim - spots[dip].height > least_step {
       hills.push(hill_of(island, spots[start..dip + 1]))
       (start, top, dip) = (dip, index, index)
@@ -81,7 +98,7 @@ fn hill_of(island: Island, spots: [Spot]) -> Hill {
 // A top that meets just one limit goes on in the reflection, and so its middle is that limit.
 fn peak_of(island: Island, spots: [Spot]) -> Spot {
   best = highest(spots)
-  top = spots.filter(spot => spot.height >= best.height * (1.0 - noise))
+  top = spots.filter(spot => spot.height >= best.height * (1.0 - top_share))
   (first, last) = (top[0], top[top.size - 1])
   meets_lower = first.position == island.start
   meets_upper = last.position == island.end
@@ -122,7 +139,7 @@ fn with_zeros(island: Island, spots: [Spot], order: Order) -> List<Spot> {
     (below, above) = if derivatives[left] < 0.0 { (left, right) } else { (right, left) }
 
     // Where the curve is flat, the sign changes at random, and isn't worth following.
-    is_flat = derivatives[above] - derivatives[below] < 0.01 * noise * spots[left].height
+    is_flat = derivatives[above] - derivatives[below] < flat_change * spots[left].height
     if derivatives[below] < 0.0 <= derivatives[above] and not is_flat {
       zero =
         root_between(spots[below], spots[above], position => island.derivative(position, order))
@@ -138,7 +155,8 @@ fn with_zeros(island: Island, spots: [Spot], order: Order) -> List<Spot> {
 // Returns where f crosses zero, on the side where it isn't below. The search is over distances from
 // `above`, so it's as precise at the far end of an island as at its start.
 pub fn root_between(below: Spot, above: Spot, f: fn(Position) -> F64) -> Position {
-  (_, distance) = roots.narrow(below.position.minus(above.position), 0.0, precision, distance => {
+  farthest = below.position.minus(above.position)
+  (_, distance) = roots.narrow(farthest, 0.0, position_precision, distance => {
     f(above.position.plus(distance))
   })
 

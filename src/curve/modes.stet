@@ -35,5 +35,5 @@ pub fn Curve.modes(self, min_prominence: Share = 0.0) -> List<Mode> {
   }
 
   prove any mode in modes { mode.prominence == 1.0 }
-  modes.filter(mode => mode.prominence >= max(min_prominence, hills.noise))
+  modes.filter(mode => mode.prominence >= max(min_prominence, hills.least_prominence))
 }
