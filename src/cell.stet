@@ -5,8 +5,8 @@
 //
 // Positions count in units of a bump's width, so each bump is the standard normal density.
 import math { tau }
+import ./halves
 import ./position { Position }
-import ./sample { longest_plain_sum }
 
 // A bump is taken as zero from this distance on. Less than 1e-17 of its weight lies beyond.
 pub const reach = 9.0
@@ -22,27 +22,18 @@ pub type Order = Int where 0 <= it <= 3
 const reciprocals: List<F64> = List.filled_by(term_count, k => 1.0 / F64(k + 1))
 
 // moments[k] is the sum of weight * offset^k / k! over the cell's values.
-pub type Cell { pub readonly center: Position, moments: [F64; term_count] }
+type Moments = [F64; term_count]
+
+pub type Cell { pub readonly center: Position, moments: Moments }
 
 // The offset is from a cell's center, and has to be within half of cell_width.
 pub data Bump { offset: F64, weight: F64 }
 
 pub fn Cell.new(center: Position, bumps: [Bump]) -> Cell {
-  Cell { center, moments: moments_of(bumps) }
+  Cell { center, moments: halves.sum(bumps, moments_of, add_moments) }
 }
 
-// A long list is added up by halves, as in `sample.weight_of`.
-// allow(deep-input): the list is halved each time.
-fn moments_of(bumps: [Bump]) -> [F64; term_count] {
-  decreases bumps.size
-
-  if bumps.size > longest_plain_sum {
-    (left, right) = (moments_of(bumps[..bumps.size / 2]), moments_of(bumps[bumps.size / 2..]))
-    var both = left
-    for k in 0..term_count { both[k] += right[k] }
-    return both
-  }
-
+fn moments_of(bumps: [Bump]) -> Moments {
   var moments = [0.0; term_count]
   for bump in bumps {
     var term = bump.weight
@@ -53,6 +44,12 @@ fn moments_of(bumps: [Bump]) -> [F64; term_count] {
   }
 
   moments
+}
+
+fn add_moments(left: Moments, right: Moments) -> Moments {
+  var both = left
+  for k in 0..term_count { both[k] += right[k] }
+  both
 }
 
 pub fn Cell.mirrored(self, mirror: Position) -> Cell {

@@ -1,5 +1,6 @@
 // Checks the caller's values and weights, and puts them in the form that the rest works on.
 import ./axis { Axis }
+import ./halves
 import ./problem { Problem }
 
 // A limit that's infinite is no limit. Both ends are included.
@@ -146,18 +147,8 @@ fn merge_ties(sorted: [Observation]) -> List<Observation> {
   distinct
 }
 
-// Adding many numbers one at a time can be out by enough to break a tie between two peaks. So a
-// list that's longer than this is added up by halves.
-pub const longest_plain_sum = 32
-
-// allow(deep-input): the list is halved each time.
 fn weight_of(observations: [Observation]) -> F64 {
-  decreases observations.size
-
-  if observations.size <= longest_plain_sum { return observations.sum(item => item.weight) }
-
-  half = observations.size / 2
-  weight_of(observations[..half]) + weight_of(observations[half..])
+  halves.sum(observations, run => run.sum(item => item.weight), (left, right) => left + right)
 }
 
 // Returns the sample and its limits in u. That's measured from the median, so that the bulk of the
