@@ -13,7 +13,7 @@ import ./tilt { Tilt }
 // A chart ends this many units past the outermost peaks, where a bump has 0.03% of its height.
 const visible_reach = 4.0
 
-// `span` is the position of the last value.
+// `span` is the position of the last value. `reach_down` is the tilt's, which every reading needs.
 //
 // The island runs from `start` to `end`, which are where its bumps fade out or meet a limit. The
 // cells are in order, and include the reflections that lie beyond the limits. weight_before[i] is
@@ -22,6 +22,7 @@ pub type Island {
   ruler: Ruler,
   span: Position,
   tilt: Tilt,
+  reach_down: F64,
   pub readonly start: Position,
   pub readonly end: Position,
   cells: List<Cell>,
@@ -69,15 +70,26 @@ fn Island.new(
 
   span = ruler.position_of(observations[observations.size - 1].value)
   (lower, upper) = (ruler.position_of(limits.lower), ruler.position_of(limits.upper))
-  below = reflections(own, lower, upper, tilt.reach_down())
-  above = reflections(own.reversed(), upper, lower, tilt.reach_down())
+  reach_down = tilt.reach_down()
+  below = reflections(own, lower, upper, reach_down)
+  above = reflections(own.reversed(), upper, lower, reach_down)
   cells = below.reversed() + own + above
   var weight_before: List<F64> = [0.0]
   for index, cell in cells { weight_before.push(weight_before[index] + cell.weight()) }
 
-  start = max(lower, Position(-tilt.reach_down()))
+  start = max(lower, Position(-reach_down))
   end = min(upper, span.plus(reach))
-  var made = Island { ruler, span, tilt, start, end, cells, weight_before, weight_outside: 0.0 }
+  var made = Island {
+    ruler,
+    span,
+    tilt,
+    reach_down,
+    start,
+    end,
+    cells,
+    weight_before,
+    weight_outside: 0.0,
+  }
 
   made.weight_outside = made.weight_below(start)
   made
@@ -128,7 +140,7 @@ pub fn Island.value_at(self, position: Position) -> F64 { @ruler.value_at(positi
 // second. They're the first value's peak and the last value, unless a limit is close enough to
 // reflect those.
 pub fn Island.uneven_part(self) -> (Position, Position) {
-  first = if @start > Position(-@tilt.reach_down()) { @start } else { Position(0.0 - @tilt.lean()) }
+  first = if @start > Position(-@reach_down) { @start } else { Position(0.0 - @tilt.lean()) }
   (first, if @end < @span.plus(reach) { @end } else { @span })
 }
 
@@ -174,8 +186,7 @@ pub fn Island.roughness(self, order: Order) -> F64 {
 // Returns the range of the cells whose bumps reach a position. One that's reflected at the lower
 // limit reaches as far up as the others do down.
 fn Island.cells_in_reach(self, position: Position) -> (Int, Int) {
-  far = @tilt.reach_down()
-  first = @cells.partition_point(cell => position.minus(cell.center) >= far)
-  count = @cells[first..].partition_point(cell => cell.center.minus(position) < far)
+  first = @cells.partition_point(cell => position.minus(cell.center) >= @reach_down)
+  count = @cells[first..].partition_point(cell => cell.center.minus(position) < @reach_down)
   (first, first + count)
 }
