@@ -1,4 +1,4 @@
-// Draws the durations of some support calls, and marks the narrowest region that holds 80% of them.
+// Draws the durations of some support calls, and marks where at least 80% of them lie.
 import kde { Curve, Options }
 
 const minutes: List<F64> = [
@@ -6,7 +6,7 @@ const minutes: List<F64> = [
 ]
 
 fn describe(curve: Curve) {
-  region = curve.highest_density_region(0.8)
+  region = curve.highest_density_region(0.8, places: 1)
   for step in 0..=28 {
     x = F64(step) / 2.0
     mark = if region.intervals.any(interval => interval.low <= x <= interval.high) {
@@ -23,9 +23,10 @@ fn describe(curve: Curve) {
   Console.print("Calls under 5 minutes: {(100.0 * curve.cumulative(5.0)).to_fixed(0)}%")
   peaks = curve.modes(min_prominence: 0.05).map(mode => mode.x.to_fixed(1))
   Console.print("Peaks: {peaks.join(" and ")}")
-  ranges =
-    region.intervals.map(interval => "{interval.low.to_fixed(1)} to {interval.high.to_fixed(1)}")
-  Console.print("80% of calls: {ranges.join(" and ")}")
+
+  // The ends are round already, so they're printed as they are, with what the region really holds.
+  ranges = region.intervals.map(interval => "{interval.low} to {interval.high}")
+  Console.print("{(100.0 * region.probability).floor()}% of calls: {ranges.join(" and ")}")
 }
 
 fn main() {
