@@ -1,9 +1,25 @@
 # kde: kernel density curves
 
-A Stet package that turns a weighted sample into a smooth density. It spreads a Gaussian bump over
-each value, chooses the bump's width from the data, and reflects it at any limits that you give.
+This Stet package turns a sample of numbers, with or without weights, into a smooth curve. It's for
+charts and analyses where a histogram would change its story whenever the bins moved. You can draw
+the curve, count its peaks, read probabilities and quantiles from it, and find the narrowest ranges
+that hold most of the sample.
 
-Add it to a program with `stet add PATH/TO/THIS/FOLDER stats/kde`, and then:
+The package spreads a Gaussian bump over each value, and reflects it at any limits that you give,
+such as zero for durations. It chooses the bump's width, which is called the *bandwidth*, from the
+data.
+
+## A first curve
+
+Make a program, and add the package to it:
+
+```sh
+stet new calls tool empty
+cd calls
+stet add PATH/TO/THIS/FOLDER stats/kde
+```
+
+Put this in src/main.stet. It describes how long ten support calls took.
 
 ```stet
 import stats/kde { Options }
@@ -16,14 +32,27 @@ fn main() {
       Console.print("{curve.modes(min_prominence: 0.05).size} peaks")
       Console.print("{curve.cumulative(5.0).to_fixed(2)} of calls take under 5 minutes")
       for interval in curve.highest_density_region(0.8, places: 1).intervals {
-        Console.print("{interval.low} to {interval.high}")
+        Console.print("Many take from {interval.low} to {interval.high} minutes")
       }
     }
   }
 }
 ```
 
-demo/main.stet is a longer example, which draws its curve in the terminal.
+Then `stet run src/main.stet` prints:
+
+```text
+2 peaks
+0.50 of calls take under 5 minutes
+Many take from 0 to 2.7 minutes
+Many take from 7.5 to 10.8 minutes
+```
+
+Those two ranges together hold at least 80% of the curve. A sample with only one distinct value has
+no spread to smooth, so it comes back as a *point mass* and not as a curve.
+
+For a longer example, which draws its curve in the terminal, run `stet run demo/main.stet` in this
+folder.
 
 ## Options
 
@@ -96,6 +125,8 @@ start at a float above −shift, 4 bandwidths below its lowest bump's peak. On `
 
 ## Where an automatic bandwidth goes wrong
 
+In these examples, L(n) is a bell of n values: ln((i − 0.5) / (n − i + 0.5)), for i from 1 to n.
+
 - **Long rows of clusters can be smoothed over.** Sheather-Jones finds 10 evenly spaced clusters of
   100 values, but makes a plateau of 24. Between two limits it can flatten as few as 5. Fix a width
   that's well under their spacing, such as a fifth of it.
@@ -112,6 +143,14 @@ start at a float above −shift, 4 bandwidths below its lowest bump's peak. On `
 - **A pile in the middle with just under half of the weight still gives false modes.** It pulls the
   quartiles together, which narrows Silverman's rule, and Sheather-Jones is widened no further than
   that. Estimate the sample without the pile, and pass that curve's bandwidth as a fixed width.
+- **One heavy weight acts like that pile in the middle.** L(1000) gets a bandwidth of 0.370, but
+  0.0647 if its 501st value weighs 1,000 times as much as each of the others.
+- **Two piles side by side hide each other from Sheather-Jones.** Take the 600 values
+  100 + 10 L(600), with 300 zeros and 29 copies of −1. The zeros are a pile, and the bandwidth is
+  4.45. With 30 copies of −1, neither is a pile, so the bandwidth is 0.849 and there are 12 modes.
+  Silverman's rule gives that sample 2 modes.
+- **A sharp spike at a limit gives needles.** The 1,000 values ((i − 0.5) / 1000)^5, with a lower
+  limit of 0, get 89 modes by Sheather-Jones, and 1 by Silverman's rule.
 
 ## A curve
 
@@ -163,7 +202,10 @@ The proofs are about limits, signs, order and bad input. **They don't say that t
 sample.** Its shape, the width of its bumps, and where its modes, quantiles and regions lie are only
 tested. So is that a call doesn't panic.
 
-Proved on every scale, for every call that returns:
+`stet prove` checks the proofs, and `stet test --scripts` runs the tests.
+
+### Proved
+These hold on every scale, for every call that returns.
 - The density is exactly zero outside your limits.
 - The cumulative probability is exactly 0 at and below the lower limit, and exactly 1 at and above
   the upper one.
@@ -196,8 +238,9 @@ Proved on every scale, for every call that returns:
 - Allowing for piles never narrows the Sheather-Jones bandwidth, and changes nothing if no pile is
   found. Finding piles, how far they widen it, and that your curve gets that width are only tested.
 
-Checked on every call, so that a bug in the package would panic and not give you a wrong answer.
-That these checks pass is only tested:
+### Checked on every call
+If one of these were false, the call would panic, and not give you a wrong answer. That the checks
+pass is only tested.
 - A density is finite and a cumulative probability isn't NaN, unless you asked about NaN. No mode
   or point is at NaN, and the highest peak has a finite height above zero. A quantile is finite.
 - By the curve's own `cumulative`, a region holds at least the probability that you asked for, less
@@ -205,30 +248,36 @@ That these checks pass is only tested:
   at most its `high`.
 - Rounding to `places` never raises a low end, or lowers a high one.
 
-Only tested, mostly against a plain sum over every bump and reflection:
-- The values of the density and the cumulative probability, to 1e-12 on small samples (for the
-  density, per bandwidth), and that the density integrates to one.
-- That a region without round ends holds the probability that you asked for, to 1e-9 by the plain
-  sum, and is the narrowest that does.
-- That round ends are the nearest round numbers outward, or else a limit or −shift, against a search
-  of the decimals. That they're finite, and that a zero among them has no minus sign.
-- That the modes are the curve's peaks, in order, and their densities and prominences.
-- That the line through a chart's points stays within 0.2% of the curve's height, and that a
-  chart's and a region's ends are finite.
-- Both bandwidth rules, against their textbook formulas, with and without weights, `observations`
-  and each limit. That Sheather-Jones finds up to ten clusters in a large sample, with any limits.
-- That a pile keeps its weight in the curve, that zeros and a cap don't break a hump into false
-  modes, and that counts get the same bandwidth as the values written out.
-- That quartiles which differ only by rounding count as equal, and that other close ones don't.
-- That values between the others, which together weigh next to nothing, don't decide whether the
-  quartiles count as equal, or change Silverman's bandwidth.
-- That every curve has its region for any probability, even among the smallest and largest floats.
-- That rounding adds no mode, and that the leftmost of equal peaks gets the full prominence, even
+### Only tested
+Most of the tests compare the package with a *plain sum* over every bump and reflection. On the log
+scales, that's a sum over the logarithms.
+
+- **Densities and probabilities.** The density and the cumulative probability match the plain sum to
+  1e-12 on small samples (for the density, per bandwidth). The density integrates to one.
+- **Bandwidths.** Both rules match their textbook formulas, with and without weights, `observations`
+  and each limit. Counts get the same bandwidth as the values written out. Sheather-Jones finds up
+  to ten clusters in a large sample, with any limits.
+- **Quartiles.** Quartiles that differ only by rounding count as equal, and other close ones don't.
+  Values between the others, which together weigh next to nothing, don't decide whether they count
+  as equal, or change Silverman's bandwidth.
+- **Piles.** A pile keeps its weight in the curve, and zeros and a cap don't break a hump into false
+  modes.
+- **Modes.** The modes are the curve's peaks, in order, with the right densities and prominences.
+  Rounding adds no mode, and the leftmost of equal peaks gets the full prominence. That holds even
   for flat tops, for peaks of 100,000 values, and at the end of a long row of values.
   slow/long_rows.stet tries rows of up to three million, and takes a few minutes.
-- That a quantile has its probability, and that those of 0 and 1 are the whole region's ends.
-- The log scales' densities, probabilities, modes, regions, points and quantiles, against the plain
-  sum over the logarithms. That their bandwidths are the plain scale's for the logarithms, and that
-  your unit doesn't matter.
-- That ordinary samples aren't refused for their scale, even if they span twelve powers of ten on a
-  log scale with no shift, and that extreme ones cause no panic.
+- **Regions.** Every curve has its region for any probability, even among the smallest and largest
+  floats, and its ends are finite. Without round ends, it holds the probability that you asked for,
+  to 1e-9 by the plain sum, and is the narrowest that does.
+- **Round ends.** They're the nearest round numbers outward, as a search of the decimals finds them,
+  or else a limit or −shift. They're finite, and a zero among them has no minus sign.
+- **Quantiles.** A quantile has its probability below it, and those of 0 and 1 are the whole
+  region's ends.
+- **Charts.** The line through a chart's points stays within 0.2% of the curve's height, and its
+  ends are finite.
+- **Log scales.** Their densities, probabilities, modes, regions, points and quantiles match the
+  plain sum. Their bandwidths are the plain scale's for the logarithms, and your unit doesn't
+  matter.
+- **Refusals and panics.** Ordinary samples aren't refused for their scale, even if they span twelve
+  powers of ten on a log scale with no shift, and extreme ones cause no panic. A probability, a
+  prominence or a number of places that's out of range does panic.
